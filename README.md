@@ -1,0 +1,3 @@
+# filtergraph
+
+A Stet package that writes a network of media filters as the text that FFmpeg's `-filter_complex` takes.
