@@ -1,6 +1,8 @@
 // FFmpeg unescapes a filter's options twice: once as it cuts the graph into filters, and again as
 // it cuts a filter's options apart. Both layers have the same rules, but different separators.
 
+import ./reading { ends_token, is_whitespace, read_token, scan }
+
 pub type Layer = option | graph
 
 table is_separator(layer: Layer, byte: u8) -> Bool {
@@ -11,8 +13,12 @@ table is_separator(layer: Layer, byte: u8) -> Bool {
 
 // Escapes the text so that one layer of FFmpeg's reading gives it back.
 pub fn escape(text: Str, layer: Layer) -> Text {
+  claim result.bytes == escaped_from(text.bytes, 0, layer)
+
   var escaped = List<u8>()
   for at, byte in text.bytes {
+    invariant escaped + escaped_from(text.bytes, at, layer) == escaped_from(text.bytes, 0, layer)
+
     if needs_backslash(byte, layer, is_at_edge: at == 0 or at == text.size - 1) {
       escaped.push('\\')
     }
@@ -30,5 +36,49 @@ fn needs_backslash(byte: u8, layer: Layer, is_at_edge: Bool) -> Bool {
     '\\' | '\'' => true
     ' ' | '\t' | '\n' | '\r' => is_at_edge
     else => is_separator(layer, byte)
+  }
+}
+
+// What `escape` writes for the bytes from `at` on.
+pub spec fn escaped_from(text: [u8], at: Int, layer: Layer) -> [u8] {
+  decreases text.size - at
+
+  if not 0 <= at < text.size { return [] }
+  later = escaped_from(text, at + 1, layer)
+  if needs_backslash(text[at], layer, at == 0 or at == text.size - 1) {
+    ['\\', text[at]] + later
+  } else {
+    [text[at]] + later
+  }
+}
+
+// FFmpeg reads an escaped text back exactly, and stops at the separator that follows it.
+pub proof fn reads_back(text: [u8], layer: Layer, rest: [u8]) {
+  require ends_token(rest, layer)
+
+  claim read_token(escaped_from(text, 0, layer) + rest, layer).text == text
+  claim read_token(escaped_from(text, 0, layer) + rest, layer).rest == rest
+
+  scans_back(text, 0, 0, layer, rest)
+}
+
+proof fn scans_back(text: [u8], at: Int, protected: Int, layer: Layer, rest: [u8]) {
+  require 0 <= at <= text.size, ends_token(rest, layer)
+  require if at == text.size and at > 0 and is_whitespace(text[at - 1]) { protected == at }
+  decreases text.size - at
+
+  spec input = escaped_from(text, at, layer) + rest
+  claim scan(input, layer, text[..at], protected, false).text == text
+  claim scan(input, layer, text[..at], protected, false).rest == rest
+
+  if at < text.size {
+    prove text[..at] + [text[at]] == text[..at + 1]
+    if needs_backslash(text[at], layer, at == 0 or at == text.size - 1) {
+      prove input[2..] == escaped_from(text, at + 1, layer) + rest
+      scans_back(text, at + 1, at + 1, layer, rest)
+    } else {
+      prove input[1..] == escaped_from(text, at + 1, layer) + rest
+      scans_back(text, at + 1, protected, layer, rest)
+    }
   }
 }

@@ -1,0 +1,44 @@
+// How FFmpeg reads a text, as a definition for claims to use. It shares no rule with the code that
+// writes the text, so that a slip there can't be repeated here.
+
+import ./escaping { Layer }
+
+pub spec data Token { text: List<u8>, rest: List<u8> }
+
+// Skips leading whitespace, and unescapes what comes before the first bare separator.
+pub spec fn read_token(input: [u8], layer: Layer) -> Token {
+  if input.size > 0 and is_whitespace(input[0]) { return read_token(input[1..], layer) }
+  scan(input, layer, [], 0, false)
+}
+
+// The first `protected` bytes of the text end in an escape or a quotation, and are never trimmed.
+pub spec fn scan(input: [u8], layer: Layer, text: [u8], protected: Int, is_quoted: Bool) -> Token {
+  decreases input.size
+
+  if not is_quoted and ends_token(input, layer) or input.size == 0 {
+    Token { text: trimmed(text, protected), rest: input }
+  } else if input[0] == '\'' {
+    scan(input[1..], layer, text, if is_quoted { text.size } else { protected }, not is_quoted)
+  } else if input[0] == '\\' and input.size > 1 and not is_quoted {
+    scan(input[2..], layer, text + [input[1]], text.size + 1, false)
+  } else {
+    scan(input[1..], layer, text + [input[0]], protected, is_quoted)
+  }
+}
+
+pub spec fn ends_token(input: [u8], layer: Layer) -> Bool {
+  input.size == 0 or match layer {
+    :option => input[0] == ':'
+    :graph => input[0] is '[' | ']' | ',' | ';'
+  }
+}
+
+pub spec fn trimmed(text: [u8], protected: Int) -> [u8] {
+  if text.size > max(protected, 0) and is_whitespace(text[text.size - 1]) {
+    trimmed(text[..text.size - 1], protected)
+  } else {
+    text
+  }
+}
+
+pub spec fn is_whitespace(byte: u8) -> Bool { byte is ' ' | '\t' | '\n' | '\r' }
