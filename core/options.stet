@@ -1,6 +1,7 @@
 // A filter's options: their keys, their typed values, and how they're written.
 
-import ./escaping { escape }
+import ./escaping { escape, escaped_from, reads_back }
+import ./reading { Setting, ends_token, is_key_byte, key_size, read_settings, read_token }
 
 pub type Value = text(Text) | int(Int) | float(F64) | flag(Bool) | duration(Duration)
 
@@ -60,8 +61,24 @@ fn is_key(key: Str) -> Bool {
 
 // Returns the options as they appear in a graph, after the filter's name and its equals sign.
 pub fn write(options: [Option]) -> Text {
+  // After both layers, FFmpeg has these keys and values and no others, and carries on from the
+  // label, comma or semicolon that follows them.
+  claim every rest: List<u8> {
+    if ends_token(rest, :graph) {
+      read_settings(read_token(result.bytes + rest, :graph).text) == settings_of(options)
+        and read_token(result.bytes + rest, :graph).rest == rest
+    }
+  } by {
+    joined_reads_back(options)
+    reads_back(joined(options), :graph, rest)
+  }
+
   var text = ""
   for at, option in options {
+    invariant joined(options)
+      == if at == 0 { joined(options) } else { text.bytes + continued(options[at..]) }
+    invariant at > 0 or text.is_empty()
+
     if at > 0 { text.push(':') }
     text.add(option.key)
     text.push('=')
@@ -69,4 +86,45 @@ pub fn write(options: [Option]) -> Text {
   }
 
   escape(text, :graph)
+}
+
+spec fn settings_of(options: [Option]) -> List<Setting> {
+  options.map(option => Setting { key: option.key.bytes, value: option.value.bytes })
+}
+
+// The options with only their own layer of escaping.
+spec fn joined(options: [Option]) -> [u8] {
+  decreases (options.size, 0)
+
+  first = options.first() else return []
+  first.key.bytes + ['='] + escaped_from(first.value.bytes, 0, :option) + continued(options[1..])
+}
+
+spec fn continued(options: [Option]) -> [u8] {
+  decreases (options.size, 1)
+
+  if options.size == 0 { [] } else { [':'] + joined(options) }
+}
+
+proof fn joined_reads_back(options: [Option]) {
+  claim read_settings(joined(options)) == settings_of(options)
+
+  if options.first() is some(first) {
+    spec rest = continued(options[1..])
+    spec value = escaped_from(first.value.bytes, 0, :option) + rest
+    prove joined(options) == first.key.bytes + ['='] + value
+    key_ends_at_equals(first.key.bytes, value)
+    prove joined(options)[first.key.size + 1..] == value
+    reads_back(first.value.bytes, :option, rest)
+    prove rest[min(1, rest.size)..] == joined(options[1..])
+    joined_reads_back(options[1..])
+  }
+}
+
+proof fn key_ends_at_equals(key: [u8], value: [u8]) {
+  require every byte in key { is_key_byte(byte) }
+
+  claim key_size(key + ['='] + value) == key.size
+
+  if key.size > 0 { key_ends_at_equals(key[1..], value) }
 }

@@ -4,9 +4,35 @@
 import ./escaping { Layer }
 
 pub spec data Token { text: List<u8>, rest: List<u8> }
+pub spec data Setting { key: List<u8>, value: List<u8> }
+
+// Reads `key=value:key=value`. It's none for the other forms that FFmpeg accepts, such as a value
+// with no key, since this package never writes those.
+pub spec fn read_settings(input: [u8]) -> List<Setting>? {
+  decreases input.size
+
+  if input.size == 0 { return [] }
+  size = key_size(input)
+  if size == 0 or input.get(size) != '=' { return none }
+  value = read_token(input[size + 1..], :option)
+  later = try read_settings(value.rest[min(1, value.rest.size)..])
+  [Setting { key: input[..size], value: value.text }] + later
+}
+
+pub spec fn key_size(input: [u8]) -> Int {
+  claim 0 <= result <= input.size
+
+  if input.size > 0 and is_key_byte(input[0]) { 1 + key_size(input[1..]) } else { 0 }
+}
+
+pub spec fn is_key_byte(byte: u8) -> Bool {
+  byte is 'a'..='z' | 'A'..='Z' | '0'..='9' | '_' | '-' | '.' | '/'
+}
 
 // Skips leading whitespace, and unescapes what comes before the first bare separator.
 pub spec fn read_token(input: [u8], layer: Layer) -> Token {
+  claim result.rest.size <= input.size
+
   if input.size > 0 and is_whitespace(input[0]) { return read_token(input[1..], layer) }
   scan(input, layer, [], 0, false)
 }
@@ -14,6 +40,8 @@ pub spec fn read_token(input: [u8], layer: Layer) -> Token {
 // The first `protected` bytes of the text end in an escape or a quotation, and are never trimmed.
 pub spec fn scan(input: [u8], layer: Layer, text: [u8], protected: Int, is_quoted: Bool) -> Token {
   decreases input.size
+
+  claim result.rest.size <= input.size
 
   if not is_quoted and ends_token(input, layer) or input.size == 0 {
     Token { text: trimmed(text, protected), rest: input }
