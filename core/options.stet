@@ -6,7 +6,7 @@ import ./reading { Setting, ends_token, is_key_byte, key_size, read_settings, re
 pub type Value = text(Text) | int(Int) | float(F64) | flag(Bool) | duration(Duration)
 
 // Returns the value as its filter should receive it, with no escaping.
-pub fn Value.spelling(self) -> Text {
+fn Value.spelling(self) -> Text {
   match self {
     :text(text) => text
     :int(number) => "{number}"
