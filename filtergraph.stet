@@ -3,11 +3,18 @@
 pub module
 
 import ./core/filter
+import ./core/graph
+import ./core/network
 import ./core/options
 
 pub type Kind = filter.Kind
 pub type Filter = filter.Filter
 pub type Value = options.Value
 
+pub type Graph = graph.Graph
+pub type Input = network.Input
+pub type Stream = network.Stream
+
 pub type BadFilterName = filter.BadFilterName
 pub type OptionError = options.OptionError
+pub type ConnectError = network.ConnectError

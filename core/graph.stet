@@ -1,0 +1,81 @@
+// A network of filters, as its caller puts it together.
+
+import ./filter { Filter }
+import ./network { ConnectError, Input, Node, Stream, outputs_of }
+
+// A filter can only be given streams that exist already, and gets all its inputs at once. So a
+// graph never has a cycle or an unconnected input.
+pub type Graph { input_names: List<Text>, nodes: List<Node>, outputs: List<Output> }
+  // Every stream that's used has a source in this graph, which writes that kind of stream.
+  claim every node in @nodes {
+    every stream in node.inputs { has_stream(@input_names.size, @nodes, stream) }
+  }
+  claim every output in @outputs { has_stream(@input_names.size, @nodes, output.stream) }
+
+data Output { name: Text, stream: Stream }
+
+pub fn Graph.new() -> Graph { Graph { input_names: [], nodes: [], outputs: [] } }
+
+// Declares the next input file. The name is usually its path, and never appears in the graph's
+// text.
+pub fn Graph.add_input(edit self, name: Str) -> Input {
+  claim @input_names == old @input_names + [name] and result.index == old @input_names.size
+
+  @input_names.push(name)
+  Input { index: @input_names.size - 1 }
+}
+
+// Adds a filter that reads these streams, one for each of its inputs, and returns its outputs.
+pub fn Graph.connect(edit self, filter: Filter, inputs: [Stream]) -> List<Stream>
+    fails ConnectError {
+  // It's refused exactly when the streams don't fit the filter, or aren't in the graph.
+  claim succeeds
+    == (inputs.size == filter.inputs.size and every pad, stream in inputs {
+      stream.kind == filter.inputs[pad] and (old self).has(stream)
+    })
+
+  claim if fails { identical(self, old self) }
+  claim if succeeds {
+    @nodes.size == old @nodes.size + 1
+      and @nodes[..old @nodes.size] == old @nodes
+      and @nodes[old @nodes.size].filter == filter
+      and @nodes[old @nodes.size].inputs == inputs
+  }
+
+  claim if succeeds {
+    result.size == filter.outputs.size and every pad, stream in result {
+      stream.kind == filter.outputs[pad] and stream.source == :pad(old @nodes.size, pad)
+    }
+  }
+
+  if not inputs.all(stream => @has(stream)) { fail :unknown_stream }
+  @nodes.push(Node(filter, inputs))
+  outputs_of(filter, @nodes.size - 1)
+}
+
+// The same as `connect`, for a filter that has exactly one output.
+pub fn Graph.apply(edit self, filter: Filter, inputs: [Stream]) -> Stream fails ConnectError {
+  claim if fails { identical(self, old self) }
+
+  if filter.outputs.size != 1 { fail :not_one_output(filter.name) }
+  @connect(filter, inputs)[0]
+}
+
+// Declares the next output. The name is only for finding its mapping, and never appears in the
+// graph's text.
+pub fn Graph.add_output(edit self, name: Str, stream: Stream) fails ConnectError {
+  claim succeeds == (old self).has(stream)
+  claim @outputs == if succeeds { old @outputs + [Output { name, stream }] } else { old @outputs }
+
+  if not @has(stream) { fail :unknown_stream }
+  @outputs.push(Output { name, stream })
+}
+
+fn Graph.has(self, stream: Stream) -> Bool { has_stream(@input_names.size, @nodes, stream) }
+
+fn has_stream(input_count: Size, nodes: [Node], stream: Stream) -> Bool {
+  match stream.source {
+    :track(input, _) => input < input_count
+    :pad(node, pad) => node < nodes.size and nodes[node].filter.outputs.get(pad) == stream.kind
+  }
+}

@@ -1,0 +1,53 @@
+import filtergraph { Filter, Graph }
+
+test "a filter's outputs have the kinds that it declared" {
+  var graph = Graph()
+  clip = graph.add_input("clip.mp4")
+  outputs = graph.connect(Filter("ebur128", [:audio], [:video, :audio]), [clip.audio()])
+  expect outputs.map(stream => stream.kind) == [:video, :audio]
+}
+
+test "sound and pictures can't be swapped" {
+  var graph = Graph()
+  clip = graph.add_input("clip.mp4")
+  overlay = Filter("overlay", [:video, :video], [:video])
+  expect graph.apply(overlay, [clip.video(), clip.audio()]) fails :wrong_kind("overlay", 1, :video)
+
+  waves = graph.apply(Filter("showwaves", [:audio], [:video]), [clip.audio()])
+  expect graph.apply(Filter.audio("volume"), [waves]) fails :wrong_kind("volume", 0, :audio)
+  expect graph.apply(overlay, [clip.video(), waves]) succeeds
+}
+
+test "each input needs exactly one stream" {
+  var graph = Graph()
+  video = graph.add_input("clip.mp4").video()
+  expect graph.connect(Filter.video("hflip"), []) fails :wrong_input_count("hflip", 1, 0)
+  expect graph.connect(Filter.video("hflip"), [video, video]) fails :wrong_input_count(
+    "hflip",
+    1,
+    2,
+  )
+}
+
+test "apply needs exactly one output" {
+  var graph = Graph()
+  video = graph.add_input("clip.mp4").video()
+  expect graph.apply(Filter("nullsink", [:video], []), [video]) fails :not_one_output("nullsink")
+  expect graph.apply(Filter("split", [:video], [:video, :video]), [video]) fails :not_one_output(
+    "split"
+  )
+}
+
+test "a stream that the graph doesn't have is refused" {
+  var other = Graph()
+  track = other.add_input("clip.mp4").video()
+  flipped = other.apply(Filter.video("hflip"), [track])
+
+  var graph = Graph()
+  expect graph.add_output("main", track) fails :unknown_stream
+  expect graph.add_output("main", flipped) fails :unknown_stream
+
+  // Now there's a filter in the same place, but it writes sound.
+  _ = graph.apply(Filter("sine", [], [:audio]), [])
+  expect graph.apply(Filter.video("vflip"), [flipped]) fails :unknown_stream
+}
