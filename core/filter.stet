@@ -48,6 +48,27 @@ pub fn Filter.option(take self, key: Str, value: Value) -> Filter fails OptionEr
   self
 }
 
+// The filter that copies a stream for several readers.
+internal fn Filter.splitter(kind: Kind, count: Size) -> Filter {
+  name = match kind {
+    :video => "split"
+    :audio => "asplit"
+  }
+
+  option = Option("outputs", :int(count)) catch _ { panic("a count is a valid option") }
+  Filter { name, inputs: [kind], outputs: List.filled(count, kind), options: [option] }
+}
+
+// The filter that discards a stream.
+internal fn Filter.sink(kind: Kind) -> Filter {
+  name = match kind {
+    :video => "nullsink"
+    :audio => "anullsink"
+  }
+
+  Filter { name, inputs: [kind], outputs: [], options: [] }
+}
+
 // Returns the filter as it appears in a graph, without its labels.
 internal fn Filter.notation(self) -> Text {
   if @options.is_empty() { @name } else { "{@name}={options.write(@options)}" }
