@@ -2,6 +2,7 @@
 
 pub module
 
+import ./core/built
 import ./core/filter
 import ./core/graph
 import ./core/network
@@ -14,6 +15,11 @@ pub type Value = options.Value
 pub type Graph = graph.Graph
 pub type Input = network.Input
 pub type Stream = network.Stream
+
+pub type Built = built.Built
+pub type InputMapping = built.InputMapping
+pub type Track = built.Track
+pub type OutputMapping = built.OutputMapping
 
 pub type BadFilterName = filter.BadFilterName
 pub type OptionError = options.OptionError

@@ -1,7 +1,10 @@
 // A network of filters, as its caller puts it together.
 
+import ./built { Built, InputMapping, OutputMapping, Track }
 import ./filter { Filter }
 import ./network { ConnectError, Input, Node, Stream, outputs_of }
+import ./notation
+import ./wiring
 
 // A filter can only be given streams that exist already, and gets all its inputs at once. So a
 // graph never has a cycle or an unconnected input.
@@ -69,6 +72,51 @@ pub fn Graph.add_output(edit self, name: Str, stream: Stream) fails ConnectError
 
   if not @has(stream) { fail :unknown_stream }
   @outputs.push(Output { name, stream })
+}
+
+// Returns the graph's text and mappings. The graph can be added to afterward, and built again.
+pub fn Graph.build(self) -> Built {
+  // Inputs and outputs keep their declared order.
+  claim result.inputs.map(input => input.name) == @input_names
+  claim result.outputs.size == @outputs.size and every at, output in @outputs {
+    result.outputs[at].name == output.name and result.outputs[at].kind == output.stream.kind
+  }
+
+  // A track that goes out unfiltered stays out of the graph, so that FFmpeg can copy it without
+  // encoding it again.
+  var exits = List<Stream>(), outputs = List<OutputMapping>()
+  for output in @outputs {
+    selector = match output.stream.source {
+      :track(input, track) => notation.track_specifier(input, output.stream.kind, track)
+      :pad(_, _) => {
+        exits.push(output.stream)
+        notation.exit_label(exits.size - 1)
+      }
+    }
+
+    outputs.push(OutputMapping { name: output.name, kind: output.stream.kind, selector })
+  }
+
+  Built { text: notation.write(wiring.wire(@nodes, exits)), inputs: @input_mappings(), outputs }
+}
+
+fn Graph.input_mappings(self) -> List<InputMapping> {
+  var used = Set<Stream>()
+  for node in @nodes { used.extend(node.inputs) }
+  for output in @outputs { used.add(output.stream) }
+
+  var inputs = @input_names.map(name => InputMapping { name, tracks: [] })
+  for stream in used {
+    :track(input, number) = stream.source else continue
+    specifier = notation.track_specifier(input, stream.kind, number)
+    inputs[input].tracks.push(Track { kind: stream.kind, number, specifier })
+  }
+
+  for edit input in inputs {
+    input.tracks.sort_by(track => (track.kind == :audio, track.number))
+  }
+
+  inputs
 }
 
 fn Graph.has(self, stream: Stream) -> Bool { has_stream(@input_names.size, @nodes, stream) }

@@ -1,0 +1,33 @@
+// What a graph is built into: its text, and the mappings that tie it to files.
+
+import ./filter { Kind }
+
+pub data Built {
+  // The argument for -filter_complex. It's empty if the graph has no filters.
+  text: Text,
+  // One for each call of `add_input`, in order, even if nothing reads that file.
+  inputs: List<InputMapping>,
+  // One for each call of `add_output`, in order.
+  outputs: List<OutputMapping>,
+}
+
+// The text refers to a file by its position, so pass the files to FFmpeg in this order. The tracks
+// are the file's streams that are used, with pictures before sound, and each kind by its number.
+pub data InputMapping { name: Text, tracks: List<Track> }
+
+// The specifier is FFmpeg's name for the stream, such as 0:v:1.
+pub data Track { kind: Kind, number: Size, specifier: Text }
+
+// The selector is the argument for -map. It's a label such as [out0], or a specifier such as 0:a:0
+// for a track that goes out unfiltered.
+pub data OutputMapping { name: Text, kind: Kind, selector: Text }
+
+// Returns FFmpeg's arguments, up to where the codecs and the output file go. They aren't quoted for
+// a shell.
+pub fn Built.arguments(self) -> List<Text> {
+  var arguments = List<Text>()
+  for input in @inputs { arguments.append(["-i", input.name]) }
+  if not @text.is_empty() { arguments.append(["-filter_complex", @text]) }
+  for output in @outputs { arguments.append(["-map", output.selector]) }
+  arguments
+}

@@ -1,0 +1,52 @@
+// Writes a wired network as text.
+
+import ./filter { Kind }
+import ./wiring { Link, Wiring }
+
+// Returns FFmpeg's name for one of an input file's streams, such as 0:v:1.
+internal fn track_specifier(input: Size, kind: Kind, track: Size) -> Text {
+  "{input}:{letter(kind)}:{track}"
+}
+
+// Returns the label of the link that leaves the graph at this position among its exits.
+internal fn exit_label(position: Size) -> Text { "[out{position}]" }
+
+internal fn write(wiring: Wiring) -> Text {
+  var labels = Labels.new(wiring), text = ""
+  for at, step in wiring.steps {
+    if at > 0 { text.push(';') }
+    for link in step.inputs { text.add(labels.of(link)) }
+    text.add(step.filter.notation())
+    for link in step.outputs { text.add(labels.of(link)) }
+  }
+
+  text
+}
+
+// Nothing that a caller wrote goes into a label, so labels need no escaping and can't collide.
+type Labels { given: Map<Link, Text>, internal_count: Size }
+
+fn Labels.new(wiring: Wiring) -> Labels {
+  var given = Map<Link, Text>()
+  for link in wiring.entries {
+    :track(input, track) = link.stream.source else panic("an entry comes from an input file")
+    given[link] = "[{track_specifier(input, link.stream.kind, track)}]"
+  }
+
+  for position, link in wiring.exits { given[link] = exit_label(position) }
+  Labels { given, internal_count: 0 }
+}
+
+// Internal labels are numbered in the order that they first appear.
+fn Labels.of(edit self, link: Link) -> Text {
+  if @given.get(link) is some(label) { return label }
+  label = "[{letter(link.stream.kind)}{@internal_count}]"
+  @given[link] = label
+  @internal_count += 1
+  label
+}
+
+table letter(kind: Kind) -> Str {
+  :video => "v"
+  :audio => "a"
+}

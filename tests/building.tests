@@ -1,0 +1,76 @@
+import filtergraph { Filter, Graph, InputMapping, OutputMapping, Track }
+
+test "an empty graph has no arguments" {
+  built = Graph().build()
+  expect built.text == "" and built.arguments().is_empty()
+}
+
+test "a filter's inputs are written in their declared order" {
+  var graph = Graph()
+  logo = graph.add_input("logo.png")
+  clip = graph.add_input("clip.mp4")
+  overlay = Filter("overlay", [:video, :video], [:video]).option("x", :text("max(W-w,0)"))
+  graph.add_output("picture", graph.apply(overlay, [clip.video(), logo.video()]))
+  expect graph.build().arguments() == [
+    "-i",
+    "logo.png",
+    "-i",
+    "clip.mp4",
+    "-filter_complex",
+    `[1:v:0][0:v:0]overlay=x=max(W-w\,0)[out0]`,
+    "-map",
+    "[out0]",
+  ]
+}
+
+test "a reused track is split" {
+  var graph = Graph()
+  voice = graph.add_input("talk.mkv").audio(1)
+  graph.add_output("low", graph.apply(Filter.audio("lowpass"), [voice]))
+  graph.add_output("high", graph.apply(Filter.audio("highpass"), [voice]))
+  expect graph.build().text
+    == "[0:a:1]asplit=outputs=2[a0][a1];[a0]lowpass[out0];[a1]highpass[out1]"
+}
+
+test "an unused output is discarded" {
+  var graph = Graph()
+  sound = graph.add_input("song.flac").audio()
+  outputs = graph.connect(Filter("ebur128", [:audio], [:video, :audio]), [sound])
+  graph.add_output("sound", outputs[1])
+  expect graph.build().text == "[0:a:0]ebur128[v0][out0];[v0]nullsink"
+}
+
+test "a track that goes out unfiltered stays out of the graph" {
+  var graph = Graph()
+  clip = graph.add_input("clip.mp4")
+  graph.add_output("original", clip.video())
+  expect graph.build().arguments() == ["-i", "clip.mp4", "-map", "0:v:0"]
+
+  graph.add_output("mirror", graph.apply(Filter.video("hflip"), [clip.video()]))
+  graph.add_output("sound", clip.audio())
+  built = graph.build()
+  expect built.text == "[0:v:0]hflip[out0]"
+  expect built.outputs == [
+    OutputMapping { name: "original", kind: :video, selector: "0:v:0" },
+    OutputMapping { name: "mirror", kind: :video, selector: "[out0]" },
+    OutputMapping { name: "sound", kind: :audio, selector: "0:a:0" },
+  ]
+}
+
+test "every input keeps its place, even if it's unused or has another's name" {
+  var graph = Graph()
+  _ = graph.add_input("clip.mp4")
+  again = graph.add_input("clip.mp4")
+  for stream in [again.audio(2), again.video(1), again.audio(), again.audio(2)] {
+    graph.add_output("", stream)
+  }
+
+  tracks: List<Track> = [
+    Track { kind: :video, number: 1, specifier: "1:v:1" },
+    Track { kind: :audio, number: 0, specifier: "1:a:0" },
+    Track { kind: :audio, number: 2, specifier: "1:a:2" },
+  ]
+
+  expect graph.build().inputs
+    == [InputMapping { name: "clip.mp4", tracks: [] }, InputMapping { name: "clip.mp4", tracks }]
+}
