@@ -1,5 +1,6 @@
 // Writes a wired network as text.
 
+import ./chains
 import ./filter { Kind }
 import ./wiring { Link, Wiring }
 
@@ -11,13 +12,13 @@ internal fn track_specifier(input: Size, kind: Kind, track: Size) -> Text {
 // Returns the label of the link that leaves the graph at this position among its exits.
 internal fn exit_label(position: Size) -> Text { "[out{position}]" }
 
-internal fn write(wiring: Wiring) -> Text {
+internal fn write(take wiring: Wiring) -> Text {
   var labels = Labels.new(wiring), text = ""
-  for at, step in wiring.steps {
+  for at, chain in chains.join(take wiring.steps) {
     if at > 0 { text.push(';') }
-    for link in step.inputs { text.add(labels.of(link)) }
-    text.add(step.filter.notation())
-    for link in step.outputs { text.add(labels.of(link)) }
+    for link in chain[0].inputs { text.add(labels.of(link)) }
+    text.add(chain.map(step => step.filter.notation()).join(","))
+    for link in chain[chain.size - 1].outputs { text.add(labels.of(link)) }
   }
 
   text
