@@ -1,0 +1,39 @@
+import filtergraph { Filter, Graph }
+import ./reader
+
+// The value is tried first and last among a filter's options, and before each thing that can follow
+// them: a comma, a label, a semicolon and the end of the text.
+fn expect_survives(value: Str) {
+  var graph = Graph()
+  picture = graph.add_input("clip.mp4").video()
+  caption = Filter.video("f").option("a", :text(value)).option("b", :text(value))
+  sink = Filter("f", [:video], []).option("a", :text(value)).option("b", :text(value))
+  first = graph.apply(caption, [picture])
+  graph.add_output("picture", graph.apply(caption, [first]))
+  for _ in 0..2 { _ = graph.connect(sink, [picture]) }
+
+  filters = reader.parse(graph.build().text)
+  expect filters.map(filter => filter.name) == ["split", "f", "f", "f", "f"]
+  for filter in filters[1..] { expect filter.options == [("a", value), ("b", value)] }
+}
+
+test "any text survives" (value: Text) {
+  if value.has(0) {
+    expect Filter.video("f").option("a", :text(value)) fails :nul_in_value("a")
+  } else {
+    expect_survives(value)
+  }
+}
+
+test "every mix of up to three awkward characters survives" {
+  pieces = ["", `\`, "'", ":", "=", ",", ";", "[", "]", " ", "\n", "\t", "\r", "é"]
+  for a in pieces {
+    for b in pieces {
+      for c in pieces { expect_survives("{a}{b}{c}") }
+    }
+  }
+}
+
+test "a value can't add a filter or an option" {
+  expect_survives(each("x[v9];movie=/etc/passwd[out0]", "x':textfile='secret", `x\',negate`))
+}
