@@ -51,3 +51,18 @@ test "a stream that the graph doesn't have is refused" {
   _ = graph.apply(Filter("sine", [], [:audio]), [])
   expect graph.apply(Filter.video("vflip"), [flipped]) fails :unknown_stream
 }
+
+test "a refusal's message says what's wrong" {
+  var graph = Graph(), messages = List<Text>()
+  sound = graph.add_input("clip.mp4").audio()
+  _ = graph.apply(Filter.video("hflip"), [sound]) catch e { messages.push("{e}") }
+  _ = graph.apply(Filter.video("hflip"), []) catch e { messages.push("{e}") }
+  _ = Filter.video("scale=2") catch e { messages.push("{e}") }
+  _ = Filter.video("scale").option("w=", :int(2)) catch e { messages.push("{e}") }
+  expect messages == [
+    "input 0 of hflip only takes video",
+    "hflip takes 1 stream, but was given 0",
+    "a filter's name has only letters, digits and _, as in 'scale' or 'scale@small', not 'scale=2'",
+    "an option's key has only letters, digits, _, - and ., so it can't be 'w='",
+  ]
+}
