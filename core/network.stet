@@ -65,5 +65,17 @@ internal fn Node.new(filter: Filter, inputs: [Stream]) -> Node fails ConnectErro
 
 // Returns the streams that the filter writes, given its position among the graph's nodes.
 internal fn outputs_of(filter: Filter, node: Size) -> List<Stream> {
+  claim every stream: Stream {
+    result.count_of(stream) == Int(is_output(stream, filter, node))
+  }
+
+  claim result.size == filter.outputs.size and every pad, stream in result {
+    stream.kind == filter.outputs[pad] and stream.source == :pad(node, pad)
+  }
+
   List.filled_by(filter.outputs.size, pad => Stream.of_pad(filter.outputs[pad], node, pad))
+}
+
+internal spec fn is_output(stream: Stream, filter: Filter, node: Int) -> Bool {
+  stream.source is :pad(writer, pad) and writer == node and filter.outputs.get(pad) == stream.kind
 }

@@ -1,8 +1,8 @@
 // In FFmpeg, each link has one writer and one reader. This turns a network's streams into such
 // links, by adding a splitter where a stream has several readers, and a sink where it has none.
 
-import ./filter { Filter }
-import ./network { Node, Stream, outputs_of }
+import ./filter { Filter, Kind }
+import ./network { Node, Stream, is_output, outputs_of }
 
 // A stream's readers get the branches from 1 up. Branch 0 leads to its splitter or sink, if any.
 internal data Link { stream: Stream, branch: Size }
@@ -18,15 +18,73 @@ internal data Wiring { entries: List<Link>, steps: List<Step>, exits: List<Link>
 type Readers = Map<Stream, Size>
 
 internal fn wire(nodes: [Node], outputs: [Stream]) -> Wiring {
+  proved require every node in nodes {
+    every stream in node.inputs { has_source(nodes, stream) }
+  }
+
+  proved require every stream in outputs { has_source(nodes, stream) }
+
+  // A link is produced once and consumed once, or else doesn't appear at all.
+  claim every link: Link { result.producers(link) == result.consumers(link) <= 1 }
+
+  // No pad is left open, and none has a link of the wrong kind, even on a splitter or a sink.
+  claim every step in result.steps { fits(step) }
+
+  // Each of the caller's filters has a step, which reads and writes its streams in their order.
+  claim every at, node in nodes {
+    any step in result.steps { stands_for(step, node, at) }
+  }
+
+  claim carries(result.exits, outputs)
+
+  // Any other step only passes on the stream that it reads, so no link has another's content.
+  claim every step in result.steps { is_accounted_for(step, nodes) }
+  claim every link in result.entries { link.stream.source is :track(_, _) }
+
   var readers = Readers(), inputs = List<List<Link>>()
-  for node in nodes { inputs.push(new_branches(edit readers, node.inputs)) }
+  for at, node in nodes {
+    invariant inputs.size == at
+      and every done, links in inputs { carries(links, nodes[done].inputs) }
+    invariant every link: Link {
+      inputs.sum(links => links.count_of(link)) == Int(is_branch(readers, link))
+    }
+
+    invariant every stream: Stream {
+      if readers.has(stream) { has_source(nodes, stream) }
+    }
+
+    inputs.push(new_branches(edit readers, node.inputs))
+  }
+
   exits = new_branches(edit readers, outputs)
 
   var steps = List<Step>()
   tracks = readers.keys().filter(stream => stream.source is :track(_, _))
+  entries = first_links(tracks, readers)
   add_adapters(edit steps, tracks, readers)
+  prove every stream: Stream {
+    tracks.count_of(stream) == Int(is_placed(nodes, 0, readers, stream))
+  }
 
   for at, node in nodes {
+    invariant every link: Link {
+      entries.count_of(link) + writes(steps, link) == Int(
+        is_placed(nodes, at, readers, link.stream)
+          and (is_branch(readers, link) or is_trunk(readers, link))
+      )
+    }
+
+    invariant every link: Link {
+      reads(steps, link)
+        == inputs[..at].sum(links => links.count_of(link))
+          + Int(is_placed(nodes, at, readers, link.stream) and is_trunk(readers, link))
+    }
+
+    invariant every step in steps { fits(step) and is_accounted_for(step, nodes) }
+    invariant every done in 0..at {
+      any step in steps { stands_for(step, nodes[done], done) }
+    }
+
     streams = outputs_of(node.filter, at)
     steps.push(Step {
       filter: node.filter,
@@ -37,13 +95,31 @@ internal fn wire(nodes: [Node], outputs: [Stream]) -> Wiring {
     add_adapters(edit steps, streams, readers)
   }
 
-  Wiring { entries: first_links(tracks, readers), steps, exits }
+  Wiring { entries, steps, exits }
 }
 
 // Counts one more reader for each stream, and returns the links that are theirs.
 fn new_branches(edit readers: Readers, streams: [Stream]) -> List<Link> {
+  claim carries(result, streams)
+  claim every link: Link {
+    Int(is_branch(old readers, link)) + result.count_of(link) == Int(is_branch(readers, link))
+  }
+
+  claim every stream: Stream {
+    if readers.has(stream) { (old readers).has(stream) or streams.has(stream) }
+  }
+
   var links = List<Link>()
-  for stream in streams {
+  for at, stream in streams {
+    invariant carries(links, streams[..at])
+    invariant every link: Link {
+      Int(is_branch(old readers, link)) + links.count_of(link) == Int(is_branch(readers, link))
+    }
+
+    invariant every other: Stream {
+      if readers.has(other) { (old readers).has(other) or streams.has(other) }
+    }
+
     branch = reader_count(readers, stream) + 1
     readers[stream] = branch
     links.push(Link { stream, branch })
@@ -54,26 +130,122 @@ fn new_branches(edit readers: Readers, streams: [Stream]) -> List<Link> {
 
 fn reader_count(readers: Readers, stream: Stream) -> Size { readers.get(stream) else 0 }
 
-// Returns the links that these streams' sources write to. A lone reader is fed directly.
+// Returns the links that these streams' sources write to.
 fn first_links(streams: [Stream], readers: Readers) -> List<Link> {
-  streams.map(stream => Link {
-    stream,
-    branch: if reader_count(readers, stream) == 1 { 1 } else { 0 },
-  })
+  claim carries(result, streams)
+  claim every link: Link {
+    result.count_of(link)
+      == if link == first_link(link.stream, readers) { streams.count_of(link.stream) } else { 0 }
+  }
+
+  streams.map(stream => first_link(stream, readers))
+}
+
+// A lone reader is fed directly.
+fn first_link(stream: Stream, readers: Readers) -> Link {
+  Link { stream, branch: if reader_count(readers, stream) == 1 { 1 } else { 0 } }
 }
 
 // Adds a splitter or a sink for each of the streams that doesn't have exactly one reader.
 fn add_adapters(edit steps: List<Step>, streams: [Stream], readers: Readers) {
-  for stream in streams {
+  claim adapted(old steps, steps, streams, readers)
+
+  for at, stream in streams {
+    invariant adapted(old steps, steps, streams[..at], readers)
+
     count = reader_count(readers, stream)
     if count != 1 { steps.push(adapter(stream, count)) }
   }
 }
 
 fn adapter(stream: Stream, count: Size) -> Step {
+  claim fits(result) and is_adapter(result) and result.inputs == [Link { stream, branch: 0 }]
+  claim every link: Link {
+    result.outputs.count_of(link) == Int(link.stream == stream and 1 <= link.branch <= count)
+  }
+
   Step {
     filter: if count == 0 { Filter.sink(stream.kind) } else { Filter.splitter(stream.kind, count) },
     inputs: [Link { stream, branch: 0 }],
     outputs: List.filled_by(count, at => Link { stream, branch: at + 1 }),
   }
+}
+
+// The claims on `wire` are written in these terms.
+
+spec fn has_source(nodes: [Node], stream: Stream) -> Bool {
+  stream.source is not :pad(node, _)
+    or (node < nodes.size and is_output(stream, nodes[node].filter, node))
+}
+
+spec fn Wiring.producers(self, link: Link) -> Int { @entries.count_of(link) + writes(@steps, link) }
+spec fn Wiring.consumers(self, link: Link) -> Int { reads(@steps, link) + @exits.count_of(link) }
+spec fn writes(steps: [Step], link: Link) -> Int { steps.sum(step => step.outputs.count_of(link)) }
+spec fn reads(steps: [Step], link: Link) -> Int { steps.sum(step => step.inputs.count_of(link)) }
+
+spec fn fits(step: Step) -> Bool {
+  has_kinds(step.inputs, step.filter.inputs) and has_kinds(step.outputs, step.filter.outputs)
+}
+
+spec fn has_kinds(links: [Link], kinds: [Kind]) -> Bool {
+  links.size == kinds.size and every pad, link in links { link.stream.kind == kinds[pad] }
+}
+
+spec fn stands_for(step: Step, node: Node, at: Int) -> Bool {
+  step.filter == node.filter
+    and carries(step.inputs, node.inputs)
+    and every pad, link in step.outputs {
+      link.stream.source is :pad(writer, number) and writer == at and number == pad
+    }
+}
+
+spec fn is_accounted_for(step: Step, nodes: [Node]) -> Bool {
+  is_adapter(step) or any at, node in nodes { stands_for(step, node, at) }
+}
+
+spec fn is_adapter(step: Step) -> Bool {
+  step.filter.name is "split" | "asplit" | "nullsink" | "anullsink"
+    and step.inputs.size == 1
+    and every link in step.outputs { link.stream == step.inputs[0].stream }
+}
+
+spec fn carries(links: [Link], streams: [Stream]) -> Bool {
+  links.size == streams.size and every at, link in links { link.stream == streams[at] }
+}
+
+// These are only for the proof.
+
+spec fn is_branch(readers: Readers, link: Link) -> Bool {
+  1 <= link.branch <= reader_count(readers, link.stream)
+}
+
+spec fn is_trunk(readers: Readers, link: Link) -> Bool {
+  link.branch == 0 and reader_count(readers, link.stream) != 1
+}
+
+// Whether the stream's source is wired, once the tracks and the first `done` nodes are.
+spec fn is_placed(nodes: [Node], done: Int, readers: Readers, stream: Stream) -> Bool {
+  match stream.source {
+    :track(_, _) => readers.has(stream)
+    :pad(node, _) => node < done and has_source(nodes, stream)
+  }
+}
+
+spec fn adapted(before: [Step], after: [Step], streams: [Stream], readers: Readers) -> Bool {
+  before.is_prefix_of(after)
+    and (every at in before.size..after.size { fits(after[at]) and is_adapter(after[at]) })
+    and (every link: Link {
+      reads(after, link)
+        == reads(before, link)
+          + if is_trunk(readers, link) { streams.count_of(link.stream) } else { 0 }
+    })
+    and every link: Link {
+      writes(after, link)
+        == writes(before, link)
+          + if is_branch(readers, link) and reader_count(readers, link.stream) > 1 {
+            streams.count_of(link.stream)
+          } else {
+            0
+          }
+    }
 }
