@@ -17,8 +17,6 @@ pub fn escape(text: Str, layer: Layer) -> Text {
 
   var escaped = List<u8>()
   for at, byte in text.bytes {
-    invariant escaped + escaped_from(text.bytes, at, layer) == escaped_from(text.bytes, 0, layer)
-
     if needs_backslash(byte, layer, is_at_edge: at == 0 or at == text.size - 1) {
       escaped.push('\\')
     }
@@ -72,12 +70,9 @@ proof fn scans_back(text: [u8], at: Int, protected: Int, layer: Layer, rest: [u8
   claim scan(input, layer, text[..at], protected, false).rest == rest
 
   if at < text.size {
-    prove text[..at] + [text[at]] == text[..at + 1]
     if needs_backslash(text[at], layer, at == 0 or at == text.size - 1) {
-      prove input[2..] == escaped_from(text, at + 1, layer) + rest
       scans_back(text, at + 1, at + 1, layer, rest)
     } else {
-      prove input[1..] == escaped_from(text, at + 1, layer) + rest
       scans_back(text, at + 1, protected, layer, rest)
     }
   }

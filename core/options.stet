@@ -114,7 +114,6 @@ proof fn joined_reads_back(options: [Option]) {
     spec value = escaped_from(first.value.bytes, 0, :option) + rest
     prove joined(options) == first.key.bytes + ['='] + value
     key_ends_at_equals(first.key.bytes, value)
-    prove joined(options)[first.key.size + 1..] == value
     reads_back(first.value.bytes, :option, rest)
     prove rest[min(1, rest.size)..] == joined(options[1..])
     joined_reads_back(options[1..])

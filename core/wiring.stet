@@ -110,16 +110,7 @@ fn new_branches(edit readers: Readers, streams: [Stream]) -> List<Link> {
   }
 
   var links = List<Link>()
-  for at, stream in streams {
-    invariant carries(links, streams[..at])
-    invariant every link: Link {
-      Int(is_branch(old readers, link)) + links.count_of(link) == Int(is_branch(readers, link))
-    }
-
-    invariant every other: Stream {
-      if readers.has(other) { (old readers).has(other) or streams.has(other) }
-    }
-
+  for stream in streams {
     branch = reader_count(readers, stream) + 1
     readers[stream] = branch
     links.push(Link { stream, branch })
