@@ -39,6 +39,10 @@ pub fn Filter.audio(name: Str) -> Filter fails BadFilterName { Filter(name, [:au
 
 // Returns the filter with this option set. If it was set already, the new value takes its place.
 pub fn Filter.option(take self, key: Str, value: Value) -> Filter fails OptionError {
+  claim if succeeds and value is :text(text) {
+    any held in result.options { held.key == key and held.value == text }
+  }
+
   option = Option(key, value)
   match @options.find_where(earlier => earlier.key == key) {
     some(at) => @options[at] = option

@@ -38,13 +38,7 @@ pub fn Graph.connect(edit self, filter: Filter, inputs: [Stream]) -> List<Stream
     })
 
   claim if fails { identical(self, old self) }
-  claim if succeeds {
-    @nodes.size == old @nodes.size + 1
-      and @nodes[..old @nodes.size] == old @nodes
-      and @nodes[old @nodes.size].filter == filter
-      and @nodes[old @nodes.size].inputs == inputs
-  }
-
+  claim if succeeds { adds_node(old @nodes, @nodes, filter, inputs) }
   claim if succeeds {
     result.size == filter.outputs.size and every pad, stream in result {
       stream.kind == filter.outputs[pad] and stream.source == :pad(old @nodes.size, pad)
@@ -59,6 +53,9 @@ pub fn Graph.connect(edit self, filter: Filter, inputs: [Stream]) -> List<Stream
 // The same as `connect`, for a filter that has exactly one output.
 pub fn Graph.apply(edit self, filter: Filter, inputs: [Stream]) -> Stream fails ConnectError {
   claim if fails { identical(self, old self) }
+  claim if succeeds {
+    adds_node(old @nodes, @nodes, filter, inputs) and result.source == :pad(old @nodes.size, 0)
+  }
 
   if filter.outputs.size != 1 { fail :not_one_output(filter.name) }
   @connect(filter, inputs)[0]
@@ -126,4 +123,11 @@ fn has_stream(input_count: Size, nodes: [Node], stream: Stream) -> Bool {
     :track(input, _) => input < input_count
     :pad(node, pad) => node < nodes.size and nodes[node].filter.outputs.get(pad) == stream.kind
   }
+}
+
+spec fn adds_node(before: [Node], after: [Node], filter: Filter, inputs: [Stream]) -> Bool {
+  after.size == before.size + 1
+    and before.is_prefix_of(after)
+    and after[before.size].filter == filter
+    and after[before.size].inputs == inputs
 }

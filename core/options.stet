@@ -22,7 +22,12 @@ fn decimal_seconds(duration: Duration) -> Text {
   sign = if duration < 0s { "-" } else { "" }
   micros = duration.abs().micros()
   var text = "{sign}{micros / 1_000_000}.{(micros % 1_000_000).zero_pad(6)}"
-  while text.ends_with("0") { _ = text.pop() }
+  while text.ends_with("0") {
+    decreases text.size
+
+    text.truncate(text.size - 1)
+  }
+
   text.trim_suffix(".")
 }
 
@@ -75,9 +80,11 @@ pub fn write(options: [Option]) -> Text {
 
   var text = ""
   for at, option in options {
-    invariant joined(options)
-      == if at == 0 { joined(options) } else { text.bytes + continued(options[at..]) }
-    invariant at > 0 or text.is_empty()
+    invariant if at == 0 {
+      text.is_empty()
+    } else {
+      text.bytes + continued(options[at..]) == joined(options)
+    }
 
     if at > 0 { text.push(':') }
     text.add(option.key)
