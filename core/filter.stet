@@ -12,6 +12,10 @@ pub type Filter {
   pub readonly outputs: List<Kind>,
   options: List<Option>,
 }
+  // No key is set twice, since FFmpeg would only keep one of its values.
+  claim every at, option in @options {
+    every earlier in 0..at { @options[earlier].key != option.key }
+  }
 
 pub data BadFilterName { name: Text }
 
@@ -27,6 +31,8 @@ pub fn Filter.new(name: Str, inputs: [Kind], outputs: [Kind]) -> Filter fails Ba
     result.name == name and result.inputs == inputs and result.outputs == outputs
   }
 
+  claim if succeeds { result.options.is_empty() }
+
   if not is_name(name) { fail BadFilterName { name } }
   Filter { name, inputs: copy inputs, outputs: copy outputs, options: [] }
 }
@@ -41,6 +47,14 @@ pub fn Filter.audio(name: Str) -> Filter fails BadFilterName { Filter(name, [:au
 pub fn Filter.option(take self, key: Str, value: Value) -> Filter fails OptionError {
   claim if succeeds and value is :text(text) {
     any held in result.options { held.key == key and held.value == text }
+  }
+
+  claim succeeds == (Option(key, value) returns _)
+
+  // Only an option with exactly this key is replaced, and each option keeps its place.
+  claim if succeeds { is_set(old @options, result.options, Option(key, value)) }
+  claim if succeeds {
+    identical(result, Filter { ..old self, options: result.options })
   }
 
   option = Option(key, value)
@@ -86,4 +100,11 @@ fn is_name(name: Str) -> Bool {
 
 fn is_word(text: Str) -> Bool {
   not text.is_empty() and text.bytes.all(byte => byte is 'a'..='z' | 'A'..='Z' | '0'..='9' | '_')
+}
+
+spec fn is_set(before: [Option], after: [Option], option: Option) -> Bool {
+  if before.all(earlier => earlier.key != option.key) { return after == before + [option] }
+  after.size == before.size and every at, earlier in before {
+    after[at] == if earlier.key == option.key { option } else { earlier }
+  }
 }
