@@ -25,9 +25,25 @@ pub data OutputMapping { name: Text, kind: Kind, selector: Text }
 // Returns FFmpeg's arguments, up to where the codecs and the output file go. They aren't quoted for
 // a shell.
 pub fn Built.arguments(self) -> List<Text> {
+  // FFmpeg numbers its files by counting each -i, so even one that nothing reads has to be there.
+  claim every at, input in @inputs { has_pair(result, 2 * at, "-i", input.name) }
+
+  spec text_at = 2 * @inputs.size
+  spec outputs_at = if @text.is_empty() { text_at } else { text_at + 2 }
+  claim @text.is_empty() or has_pair(result, text_at, "-filter_complex", @text)
+  claim every at, output in @outputs {
+    has_pair(result, outputs_at + 2 * at, "-map", output.selector)
+  }
+
+  claim result.size == outputs_at + 2 * @outputs.size
+
   var arguments = List<Text>()
   for input in @inputs { arguments.append(["-i", input.name]) }
   if not @text.is_empty() { arguments.append(["-filter_complex", @text]) }
   for output in @outputs { arguments.append(["-map", output.selector]) }
   arguments
+}
+
+spec fn has_pair(arguments: [Text], at: Int, flag: Str, value: Str) -> Bool {
+  0 <= at < arguments.size - 1 and arguments[at] == flag and arguments[at + 1] == value
 }

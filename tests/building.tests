@@ -74,3 +74,10 @@ test "every input keeps its place, even if it's unused or has another's name" {
   expect graph.build().inputs
     == [InputMapping { name: "clip.mp4", tracks: [] }, InputMapping { name: "clip.mp4", tracks }]
 }
+
+test "a file that nothing reads is still passed, so that later files keep their numbers" {
+  var graph = Graph()
+  _ = graph.add_input("unused.mp4")
+  graph.add_output("sound", graph.add_input("song.flac").audio())
+  expect graph.build().arguments() == ["-i", "unused.mp4", "-i", "song.flac", "-map", "1:a:0"]
+}
