@@ -14,11 +14,15 @@ internal type Source = track(input: Size, track: Size) | pad(node: Size, pad: Si
 
 // Returns one of the input's picture streams, counting from 0.
 pub fn Input.video(self, track: Size = 0) -> Stream {
+  claim result.kind == :video and result.source == :track(@index, track)
+
   Stream { kind: :video, source: :track(@index, track) }
 }
 
 // Returns one of the input's sound streams, counting from 0.
 pub fn Input.audio(self, track: Size = 0) -> Stream {
+  claim result.kind == :audio and result.source == :track(@index, track)
+
   Stream { kind: :audio, source: :track(@index, track) }
 }
 

@@ -2,10 +2,18 @@
 
 import ./chains
 import ./filter { Kind }
+import ./reading { Specifier, read_specifier }
 import ./wiring { Link, Wiring }
 
 // Returns FFmpeg's name for one of an input file's streams, such as 0:v:1.
 internal fn track_specifier(input: Size, kind: Kind, track: Size) -> Text {
+  claim read_specifier(result) == Specifier { input, kind, track } by {
+    parts_join(signed_decimal(input), ':', letter(kind) + ":" + signed_decimal(track))
+    parts_join(letter(kind), ':', signed_decimal(track))
+    int_reads_back(input, 0)
+    int_reads_back(track, 0)
+  }
+
   "{input}:{letter(kind)}:{track}"
 }
 

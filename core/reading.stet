@@ -2,9 +2,25 @@
 // writes the text, so that a slip there can't be repeated here.
 
 import ./escaping { Layer }
+import ./filter { Kind }
 
 pub spec data Token { text: List<u8>, rest: List<u8> }
 pub spec data Setting { key: List<u8>, value: List<u8> }
+pub spec data Specifier { input: Int, kind: Kind, track: Int }
+
+// Reads the name of a file's stream, such as 0:v:1.
+pub spec fn read_specifier(text: [u8]) -> Specifier? {
+  parts = text.parts(':')
+  if parts.size != 3 { return none }
+  kind: Kind = if parts[1] == "v" { :video } else if parts[1] == "a" { :audio } else { return none }
+  Specifier { input: try read_number(parts[0]), kind, track: try read_number(parts[2]) }
+}
+
+// It's none for a number with a leading zero, which FFmpeg would read as octal.
+pub spec fn read_number(text: [u8]) -> Int? {
+  number = try parsed_int(text)
+  if number >= 0 and text == signed_decimal(number) { number } else { none }
+}
 
 // Reads `key=value:key=value`. It's none for the other forms that FFmpeg accepts, such as a value
 // with no key, since this package never writes those.

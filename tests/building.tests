@@ -81,3 +81,17 @@ test "a file that nothing reads is still passed, so that later files keep their 
   graph.add_output("sound", graph.add_input("song.flac").audio())
   expect graph.build().arguments() == ["-i", "unused.mp4", "-i", "song.flac", "-map", "1:a:0"]
 }
+
+test "a file's and a track's numbers are written in full" {
+  var graph = Graph()
+  for _ in 0..12 { _ = graph.add_input("other.mp4") }
+  disc = graph.add_input("disc.mkv")
+  graph.add_output("picture", graph.apply(Filter.video("hflip"), [disc.video(10)]))
+  graph.add_output("commentary", disc.audio(123))
+  graph.add_output("sound", disc.audio(9))
+
+  built = graph.build()
+  expect built.text == "[12:v:10]hflip[out0]"
+  expect built.outputs.map(output => output.selector) == ["[out0]", "12:a:123", "12:a:9"]
+  expect built.inputs[12].tracks.map(track => track.specifier) == ["12:v:10", "12:a:9", "12:a:123"]
+}
