@@ -17,12 +17,17 @@ pub type Graph { input_names: List<Text>, nodes: List<Node>, outputs: List<Outpu
 
 data Output { name: Text, stream: Stream }
 
-pub fn Graph.new() -> Graph { Graph { input_names: [], nodes: [], outputs: [] } }
+pub fn Graph.new() -> Graph {
+  claim result.input_names.is_empty() and result.nodes.is_empty() and result.outputs.is_empty()
+
+  Graph { input_names: [], nodes: [], outputs: [] }
+}
 
 // Declares the next input file. The name is usually its path, and never appears in the graph's
 // text.
 pub fn Graph.add_input(edit self, name: Str) -> Input {
   claim @input_names == old @input_names + [name] and result.index == old @input_names.size
+  claim @nodes == old @nodes and @outputs == old @outputs
 
   @input_names.push(name)
   Input { index: @input_names.size - 1 }
@@ -32,13 +37,9 @@ pub fn Graph.add_input(edit self, name: Str) -> Input {
 pub fn Graph.connect(edit self, filter: Filter, inputs: [Stream]) -> List<Stream>
     fails ConnectError {
   // It's refused exactly when the streams don't fit the filter, or aren't in the graph.
-  claim succeeds
-    == (inputs.size == filter.inputs.size and every pad, stream in inputs {
-      stream.kind == filter.inputs[pad] and (old self).has(stream)
-    })
-
+  claim succeeds == (old self).can_connect(filter, inputs)
   claim if fails { identical(self, old self) }
-  claim if succeeds { adds_node(old @nodes, @nodes, filter, inputs) }
+  claim if succeeds { adds_node(old self, self, filter, inputs) }
   claim if succeeds {
     result.size == filter.outputs.size and every pad, stream in result {
       stream.kind == filter.outputs[pad] and stream.source == :pad(old @nodes.size, pad)
@@ -52,9 +53,11 @@ pub fn Graph.connect(edit self, filter: Filter, inputs: [Stream]) -> List<Stream
 
 // The same as `connect`, for a filter that has exactly one output.
 pub fn Graph.apply(edit self, filter: Filter, inputs: [Stream]) -> Stream fails ConnectError {
+  claim succeeds == (filter.outputs.size == 1 and (old self).can_connect(filter, inputs))
   claim if fails { identical(self, old self) }
+  claim if succeeds { adds_node(old self, self, filter, inputs) }
   claim if succeeds {
-    adds_node(old @nodes, @nodes, filter, inputs) and result.source == :pad(old @nodes.size, 0)
+    [result.kind] == filter.outputs and result.source == :pad(old @nodes.size, 0)
   }
 
   if filter.outputs.size != 1 { fail :not_one_output(filter.name) }
@@ -66,6 +69,7 @@ pub fn Graph.apply(edit self, filter: Filter, inputs: [Stream]) -> Stream fails 
 pub fn Graph.add_output(edit self, name: Str, stream: Stream) fails ConnectError {
   claim succeeds == (old self).has(stream)
   claim @outputs == if succeeds { old @outputs + [Output { name, stream }] } else { old @outputs }
+  claim @input_names == old @input_names and @nodes == old @nodes
 
   if not @has(stream) { fail :unknown_stream }
   @outputs.push(Output { name, stream })
@@ -125,9 +129,17 @@ fn has_stream(input_count: Size, nodes: [Node], stream: Stream) -> Bool {
   }
 }
 
-spec fn adds_node(before: [Node], after: [Node], filter: Filter, inputs: [Stream]) -> Bool {
-  after.size == before.size + 1
-    and before.is_prefix_of(after)
-    and after[before.size].filter == filter
-    and after[before.size].inputs == inputs
+spec fn Graph.can_connect(self, filter: Filter, inputs: [Stream]) -> Bool {
+  inputs.size == filter.inputs.size
+    and every pad, stream in inputs { stream.kind == filter.inputs[pad] and @has(stream) }
+}
+
+// The graph has one more node, at its end, and is otherwise as it was.
+spec fn adds_node(before: Graph, after: Graph, filter: Filter, inputs: [Stream]) -> Bool {
+  after.input_names == before.input_names
+    and after.outputs == before.outputs
+    and after.nodes.size == before.nodes.size + 1
+    and before.nodes.is_prefix_of(after.nodes)
+    and after.nodes[before.nodes.size].filter == filter
+    and after.nodes[before.nodes.size].inputs == inputs
 }
