@@ -32,7 +32,7 @@ fn decimal_seconds(duration: Duration) -> Text {
 }
 
 pub type Option { pub readonly key: Text, pub readonly value: Text }
-  claim is_key(@key)
+  claim is_key(@key) and not @value.has(0)
 
 pub type OptionError = bad_key(Text) | nul_in_value(Text)
 
@@ -49,7 +49,10 @@ OptionError is Shown {
 pub fn Option.new(key: Str, value: Value) -> Option fails OptionError {
   claim if succeeds { result.key == key }
   claim if succeeds and value is :text(text) { result.value == text }
+  claim if succeeds and value is :int(number) { result.value == signed_decimal(number) }
+  claim if succeeds and value is :flag(is_set) { result.value == signed_decimal(Int(is_set)) }
   claim if value is :text(text) { fails == (not is_key(key) or text.has(0)) }
+  claim if value is :int(_) | :flag(_) { succeeds == is_key(key) }
 
   if not is_key(key) { fail :bad_key(key) }
   spelling = value.spelling()
@@ -60,6 +63,8 @@ pub fn Option.new(key: Str, value: Value) -> Option fails OptionError {
 // FFmpeg has no way to escape a key. It does allow a slash, but that would make it replace the
 // value with the contents of a file.
 fn is_key(key: Str) -> Bool {
+  claim result == (key.size > 0 and every byte in key.bytes { is_key_byte(byte) and byte != '/' })
+
   not key.is_empty()
     and key.bytes.all(byte => byte is 'a'..='z' | 'A'..='Z' | '0'..='9' | '_' | '-' | '.')
 }

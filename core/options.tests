@@ -1,3 +1,5 @@
+import decimal
+
 fn spelled(value: Value) -> Text { value.spelling() }
 
 test spelled {
@@ -16,6 +18,15 @@ test spelled {
 
 test "a float loses no digits" (number: F64) {
   if number.is_finite() { expect spelled(:float(number)).to_float() == number }
+}
+
+test "a duration loses no microseconds" (duration: Duration) {
+  expect decimal.read(spelled(:duration(duration)), 6) == duration.micros()
+}
+
+test "a float or a duration is never refused" (number: F64, duration: Duration) {
+  expect Option("a", :float(number)).value == spelled(:float(number))
+  expect Option("a", :duration(duration)).value == spelled(:duration(duration))
 }
 
 test "options are joined in order, and escaped twice" {
