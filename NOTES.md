@@ -18,6 +18,7 @@
 - A graph with no filters has an empty text, and its arguments leave out `-filter_complex`.
 - Each `add_input` is a new file and each `add_output` a new output, even if the name has been used.
 - A filter's name has letters, digits and `_`, and may end in `@id`. An option's key may have `-` and `.` too, but not `/`, with which FFmpeg would read the value from a file.
+- The name `sws_flags` is refused. It's no filter, and at the start of a graph FFmpeg reads what follows it without unescaping, so a value could add a filter.
 - Every option has a key. Setting one again replaces its value, and keeps its place.
 - A value with a NUL character is refused, since no escape can carry one.
 - A flag is written as 1 or 0, and a duration as exact decimal seconds with no unit.

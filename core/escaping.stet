@@ -41,6 +41,8 @@ fn needs_backslash(byte: u8, layer: Layer, is_at_edge: Bool) -> Bool {
 pub spec fn escaped_from(text: [u8], at: Int, layer: Layer) -> [u8] {
   decreases text.size - at
 
+  claim text.has(0) or not result.has(0)
+
   if not 0 <= at < text.size { return [] }
   later = escaped_from(text, at + 1, layer)
   if needs_backslash(text[at], layer, at == 0 or at == text.size - 1) {

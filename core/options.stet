@@ -79,9 +79,10 @@ pub fn write(options: [Option]) -> Text {
         and read_token(result.bytes + rest, :graph).rest == rest
     }
   } by {
-    joined_reads_back(options)
-    reads_back(joined(options), :graph, rest)
+    settings_read_back(options, rest)
   }
+
+  claim result == written(options)
 
   var text = ""
   for at, option in options {
@@ -100,13 +101,22 @@ pub fn write(options: [Option]) -> Text {
   escape(text, :graph)
 }
 
-spec fn settings_of(options: [Option]) -> List<Setting> {
+pub spec fn settings_of(options: [Option]) -> List<Setting> {
   options.map(option => Setting { key: option.key.bytes, value: option.value.bytes })
+}
+
+// What `write` writes.
+pub spec fn written(options: [Option]) -> [u8] {
+  claim not result.has(0)
+
+  escaped_from(joined(options), 0, :graph)
 }
 
 // The options with only their own layer of escaping.
 spec fn joined(options: [Option]) -> [u8] {
   decreases (options.size, 0)
+
+  claim not result.has(0)
 
   first = options.first() else return []
   first.key.bytes + ['='] + escaped_from(first.value.bytes, 0, :option) + continued(options[1..])
@@ -115,7 +125,19 @@ spec fn joined(options: [Option]) -> [u8] {
 spec fn continued(options: [Option]) -> [u8] {
   decreases (options.size, 1)
 
+  claim not result.has(0)
+
   if options.size == 0 { [] } else { [':'] + joined(options) }
+}
+
+pub proof fn settings_read_back(options: [Option], rest: [u8]) {
+  require ends_token(rest, :graph)
+
+  claim read_settings(read_token(written(options) + rest, :graph).text) == settings_of(options)
+  claim read_token(written(options) + rest, :graph).rest == rest
+
+  joined_reads_back(options)
+  reads_back(joined(options), :graph, rest)
 }
 
 proof fn joined_reads_back(options: [Option]) {

@@ -7,6 +7,48 @@ import ./filter { Kind }
 pub spec data Token { text: List<u8>, rest: List<u8> }
 pub spec data Setting { key: List<u8>, value: List<u8> }
 pub spec data Specifier { input: Int, kind: Kind, track: Int }
+pub spec data ParsedFilter { name: List<u8>, settings: List<Setting> }
+pub spec data FilterAndRest { filter: ParsedFilter, rest: List<u8> }
+
+// Reads `name` or `name=options`.
+pub spec fn read_filter(input: [u8]) -> FilterAndRest? {
+  claim if result is some(read) { read.rest.size < input.size }
+
+  size = plain_size(input)
+  if size == 0 { return none }
+  name = input[..size]
+  if input.get(size) != '=' {
+    return FilterAndRest { filter: ParsedFilter { name, settings: [] }, rest: input[size..] }
+  }
+
+  token = read_token(input[size + 1..], :graph)
+  settings = try read_settings(token.text)
+  FilterAndRest { filter: ParsedFilter { name, settings }, rest: token.rest }
+}
+
+// FFmpeg takes plain bytes in a name or a label as they stand.
+pub spec fn is_plain_byte(byte: u8) -> Bool {
+  not is_whitespace(byte) and byte is not 0 | '\\' | '\'' | '=' | ',' | ';' | '[' | ']'
+}
+
+pub spec fn is_plain(text: [u8]) -> Bool {
+  text.size > 0 and every byte in text { is_plain_byte(byte) }
+}
+
+pub spec fn plain_size(input: [u8]) -> Int {
+  claim 0 <= result <= input.size
+
+  if input.size > 0 and is_plain_byte(input[0]) { 1 + plain_size(input[1..]) } else { 0 }
+}
+
+pub proof fn plain_run_ends(text: [u8], rest: [u8]) {
+  require every byte in text { is_plain_byte(byte) }
+  require rest.size == 0 or not is_plain_byte(rest[0])
+
+  claim plain_size(text + rest) == text.size
+
+  if text.size > 0 { plain_run_ends(text[1..], rest) }
+}
 
 // Reads the name of a file's stream, such as 0:v:1.
 pub spec fn read_specifier(text: [u8]) -> Specifier? {

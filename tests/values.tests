@@ -1,4 +1,4 @@
-import filtergraph { Filter, Graph }
+import filtergraph { BadFilterName, Filter, Graph }
 import ./reader
 
 // The value is tried first and last among a filter's options, and before each thing that can follow
@@ -32,6 +32,12 @@ test "every mix of up to three awkward characters survives" {
       for c in pieces { expect_survives("{a}{b}{c}") }
     }
   }
+}
+
+// With a = "x;negate", the text would be `sws_flags=a=x\;negate`, where FFmpeg ignores the
+// backslash.
+test "a value can't add a filter by way of the sws_flags directive" {
+  expect Filter("sws_flags", [], []) fails BadFilterName { name: "sws_flags" }
 }
 
 test "a value can't add a filter or an option" {
