@@ -1,57 +1,198 @@
 // Declares generated networks, reads their text back, links it by FFmpeg's rules, and compares what
 // each filter and output would receive with what was declared.
 
-import filtergraph { Built, Filter, Graph, Kind, Stream }
+import filtergraph { Built, ConnectError, Filter, Graph, Kind, Stream }
 import random
 import ./reader { ParsedFilter }
 
-// A source is a track's specifier, or a filter's name and pad, as in "f3#1".
+// A source is a track's specifier, or a use's position and pad, as in "3#1". Two uses that are
+// alike in every way can't be told apart in the text, so both go by the position of the first.
 data Signal { source: Text, kind: Kind }
 
-data DeclaredFilter { inputs: List<Signal>, outputs: List<Kind> }
+// One use of a filter.
+data Use { name: Text, options: List<(Text, Text)>, inputs: List<Signal> }
+
+// A filter, beside a plain record of what it was told.
+data Declared {
+  filter: Filter,
+  name: Text,
+  inputs: List<Kind>,
+  outputs: List<Kind>,
+  options: Map<Text, Text> = Map(),
+}
+
+data KnownStream { stream: Stream, signal: Signal, is_used: Bool = false }
 
 // A graph, beside a plain record of what it was told. Each filter has a name of its own.
 type Network {
   graph: Graph = Graph(),
-  streams: List<(Stream, Signal)> = [],
-  filters: Map<Text, DeclaredFilter> = Map(),
+  input_count: Size = 0,
+  streams: List<KnownStream> = [],
+  filters: List<Declared> = [],
+  uses: List<Use> = [],
   outputs: List<Signal> = [],
 }
 
 // A pick counts back from the newest stream, so that small ones make straight runs.
 type Picks = List<u8> where it.size <= 3
 type Kinds = List<Kind> where it.size <= 3
-type Action = add_input | connect(Picks, Kinds) | add_output(u8)
+type Settings = List<(OptionKey, Text)> where it.size <= 3
+
+// With so few keys, the same one is often set twice, or beside one that's like it.
+table OptionKey | spelling: Str {
+  short         | "text"
+  long          | "text_align"
+  capital       | "TEXT"
+  invalid       | "text=x"
+}
+
+type Action =
+  | add_input(second_sound: u16)
+  | connect(Picks, Kinds, Settings)
+  | reuse(filter: u8, pick: u8, Settings)
+  | connect_blindly(filter: u8, Picks)
+  | offer_foreign_stream
+  | add_output(u8)
 
 fn Network.perform(edit self, action: Action) {
   match action {
-    :add_input => {
-      index = @graph.build().inputs.size
-      input = @graph.add_input("input {index}")
-      @streams.push((input.video(), Signal { source: "{index}:v:0", kind: :video }))
-      @streams.push((input.audio(), Signal { source: "{index}:a:0", kind: :audio }))
-      @streams.push((input.audio(1), Signal { source: "{index}:a:1", kind: :audio }))
-    }
-    :connect(picks, kinds) => {
+    :add_input(second_sound) => @add_input(Int(second_sound) + 1)
+    :connect(picks, outputs, settings) => {
       name = "f{@filters.size}"
-      inputs = picks.map(pick => @picked(pick))
-      filter = Filter(name, inputs.map(input => input.1.kind), kinds)
-      for pad, stream in @graph.connect(filter, inputs.map(input => input.0)) {
-        @streams.push((stream, Signal { source: "{name}#{pad}", kind: kinds[pad] }))
-      }
-
-      @filters[name] = DeclaredFilter { inputs: inputs.map(input => input.1), outputs: kinds }
+      chosen = picks.map(pick => @picked(pick))
+      inputs = chosen.map(at => @streams[at].signal.kind)
+      declared = Declared { filter: Filter(name, inputs, outputs), name, inputs, outputs }
+      @filters.push(declared.with_settings(settings))
+      @connect(@filters[@filters.size - 1], chosen)
     }
+    :reuse(filter, pick, settings) => if @picked_filter(filter) is some(declared) {
+      @connect(declared.with_settings(settings), declared.inputs.map(kind => @picked(pick, kind)))
+    }
+    :connect_blindly(filter, picks) => if @picked_filter(filter) is some(declared) {
+      @connect(declared, picks.map(pick => @picked(pick)))
+    }
+    :offer_foreign_stream => @offer_foreign_stream()
     :add_output(pick) => {
-      (stream, signal) = @picked(pick)
-      @graph.add_output("output {@outputs.size}", stream)
-      @outputs.push(signal)
+      edit known = @streams[@picked(pick)]
+      @graph.add_output("output {@outputs.size}", known.stream)
+      @outputs.push(known.signal)
+      known.is_used = true
     }
   }
 }
 
-fn Network.picked(self, pick: u8) -> (Stream, Signal) {
-  @streams[@streams.size - 1 - Int(pick) % @streams.size]
+// Returns a stream's position. Given a kind, it only counts the streams of that kind.
+fn Network.picked(self, pick: u8, kind: Kind? = none) -> Size {
+  var positions = List<Size>()
+  for at, known in reverse @streams {
+    if kind is none or kind == known.signal.kind { positions.push(at) }
+  }
+
+  positions[Int(pick) % positions.size]
+}
+
+fn Network.picked_filter(self, pick: u8) -> Declared? {
+  if @filters.is_empty() { none } else { @filters[@filters.size - 1 - Int(pick) % @filters.size] }
+}
+
+fn Declared.with_settings(take self, settings: Settings) -> Declared {
+  for (key, value) in settings {
+    if key == :invalid {
+      expect @filter.option(key.spelling, :text(value)) fails :bad_key(key.spelling)
+    } else if value.has(0) {
+      expect @filter.option(key.spelling, :text(value)) fails :nul_in_value(key.spelling)
+    } else {
+      @filter = @filter.option(key.spelling, :text(value))
+      @options[key.spelling] = value
+    }
+  }
+
+  self
+}
+
+fn Network.add_input(edit self, second_sound: Size) {
+  input = @graph.add_input("input {@input_count}")
+  tracks: List<(Stream, Text, Kind)> = [
+    (input.video(), "v:0", :video),
+    (input.audio(), "a:0", :audio),
+    (input.audio(second_sound), "a:{second_sound}", :audio),
+  ]
+
+  for (stream, track, kind) in tracks {
+    @streams.push(KnownStream { stream, signal: Signal { source: "{@input_count}:{track}", kind } })
+  }
+
+  @input_count += 1
+}
+
+// A call that's refused isn't recorded, so the final check sees if it left anything behind.
+fn Network.connect(edit self, declared: Declared, chosen: [Size]) {
+  streams = chosen.map(at => @streams[at].stream)
+  signals = chosen.map(at => @streams[at].signal)
+  if declared.outputs.size != 1 {
+    expect @graph.apply(declared.filter, streams) fails :not_one_output(declared.name)
+  }
+
+  refusal = declared.refusal(signals)
+  outputs = @apply_or_connect(declared.filter, streams) catch e {
+    expect refusal == e
+    return
+  }
+
+  expect refusal is none and outputs.size == declared.outputs.size
+  for at in chosen { @streams[at].is_used = true }
+  use = Use {
+    name: declared.name,
+    options: declared.options.map((k, v) => (k, v)),
+    inputs: signals,
+  }
+
+  @uses.push(use)
+  for pad, signal in @signals_from(use) {
+    @streams.push(KnownStream { stream: outputs[pad], signal })
+  }
+}
+
+fn Network.apply_or_connect(edit self, filter: Filter, streams: [Stream]) -> List<Stream> {
+  if filter.outputs.size == 1 {
+    [@graph.apply(filter, streams)]
+  } else {
+    @graph.connect(filter, streams)
+  }
+}
+
+fn Declared.refusal(self, signals: [Signal]) -> ConnectError? {
+  if signals.size != @inputs.size { return :wrong_input_count(@name, @inputs.size, signals.size) }
+  for pad, kind in @inputs {
+    if signals[pad].kind != kind { return :wrong_kind(@name, pad, kind) }
+  }
+
+  none
+}
+
+// The streams come from a copy of the graph that has gone one step further.
+fn Network.offer_foreign_stream(edit self) {
+  var other = copy @graph
+  track = other.add_input("foreign").video()
+  flipped = other.apply(Filter.video("hflip"), [track])
+  stack = Filter("hstack", [:video, :video], [:video])
+  for stream in [track, flipped] {
+    expect @graph.add_output("foreign", stream) fails :unknown_stream
+    expect @graph.connect(stack, [@streams[0].stream, stream]) fails :unknown_stream
+  }
+}
+
+fn Network.declared(self, name: Str) -> read Declared? {
+  @filters.first_where(declared => declared.name == name)
+}
+
+fn Network.signals_from(self, use: Use) -> List<Signal> {
+  at = @uses.find(use) else panic("nobody declared {use}")
+  declared = @declared(use.name) else panic("each use is of a declared filter")
+  List.filled_by(declared.outputs.size, pad => Signal {
+    source: "{at}#{pad}",
+    kind: declared.outputs[pad],
+  })
 }
 
 // Follows signals through a parsed graph. A label is open from when it's written until it's read.
@@ -73,14 +214,18 @@ fn track_signal(specifier: Str) -> Signal? {
   Signal { source: specifier, kind: if kind == "v" { :video } else { :audio } }
 }
 
-// Checks what a filter reads, and returns what it writes.
-fn Network.outputs_of(self, filter: ParsedFilter, inputs: [Signal]) -> List<Signal> {
-  if @filters.get(filter.name) is some(declared) {
-    expect inputs == declared.inputs
-    return List.filled_by(declared.outputs.size, pad => Signal {
-      source: "{filter.name}#{pad}",
-      kind: declared.outputs[pad],
-    })
+// Checks what a filter reads, and returns what it writes. If it's one of the caller's, it's added
+// to `found`.
+fn Network.outputs_of(
+  self,
+  filter: ParsedFilter,
+  inputs: [Signal],
+  edit found: List<Use>,
+) -> List<Signal> {
+  if @declared(filter.name) is not none {
+    use = Use { name: filter.name, options: filter.options, inputs: copy inputs }
+    found.push(use)
+    return @signals_from(use)
   }
 
   expect inputs.size == 1
@@ -95,12 +240,12 @@ fn Network.outputs_of(self, filter: ParsedFilter, inputs: [Signal]) -> List<Sign
 fn Network.check(self) {
   built = @graph.build()
   parsed = reader.parse(built.text)
-  var tracer = Tracer {}, chained = List<Signal>()
+  var tracer = Tracer {}, chained = List<Signal>(), found = List<Use>()
   for filter in parsed {
     // Labeled links take a filter's first pads, and those from the chain take the rest.
     var inputs = List<Signal>()
     for label in filter.input_labels { inputs.push(tracer.read(label)) }
-    outputs = @outputs_of(filter, inputs + chained)
+    outputs = @outputs_of(filter, inputs + chained, edit found)
     for pad, label in filter.output_labels { tracer.write(label, outputs[pad]) }
     chained = copy outputs[filter.output_labels.size..]
     expect filter.is_continued == not chained.is_empty()
@@ -121,19 +266,15 @@ fn Network.check(self) {
   expect tracer.open.is_empty()
   @check_nothing_is_wasted(parsed)
   @check_input_mappings(built)
-}
-
-fn Network.used_signals(self) -> List<Signal> {
-  @filters.values().flat_map(filter => filter.inputs) + @outputs
+  expect found.size == @uses.size
+  for use in @uses {
+    expect found.count(it => it == use) == @uses.count(it => it == use)
+  }
 }
 
 fn Network.check_nothing_is_wasted(self, parsed: [ParsedFilter]) {
-  names = parsed.map(filter => filter.name).filter(name => @filters.has(name))
-  expect names.sorted() == @filters.keys().sorted()
-
   // There's one sink for each unused output, and so none on a splitter's spare branch.
-  used = Set.of(@used_signals().map(signal => signal.source))
-  unused = @streams.count(((_, signal)) => signal.source.has('#') and not used.has(signal.source))
+  unused = @streams.count(known => known.signal.source.has('#') and not known.is_used)
   expect parsed.count(filter => filter.name.ends_with("nullsink")) == unused
 
   // No label stands where a comma would do.
@@ -142,40 +283,59 @@ fn Network.check_nothing_is_wasted(self, parsed: [ParsedFilter]) {
 }
 
 fn Network.check_input_mappings(self, built: Built) {
-  sources = @used_signals().map(signal => signal.source)
-  expect built.inputs.size == @streams.count(((_, signal)) => signal.source.ends_with(":v:0"))
+  used = @streams.filter(known => known.is_used).map(known => known.signal.source)
+  expect built.inputs.size == @input_count
   for at, input in built.inputs {
     expect input.name == "input {at}"
-    tracks: List<Text> = ["{at}:v:0", "{at}:a:0", "{at}:a:1"]
-    expect input.tracks.map(track => track.specifier) == tracks.filter(track => sources.has(track))
+    expect input.tracks.map(track => track.specifier)
+      == used.filter(source => source.starts_with("{at}:"))
+    for track in input.tracks {
+      expect track.specifier == "{at}:{track.kind.name[..1]}:{track.number}"
+    }
   }
+
+  expect built.arguments().count(argument => argument == "-i") == @input_count
 }
 
 test "the text describes the network that was declared" (actions: List<Action>) {
   var network = Network {}
-  network.perform(:add_input)
+  network.add_input(1)
   for action in actions { network.perform(action) }
   network.check()
 }
 
 test "so does the text of a large network with long runs" {
   var rng = random.new(each(0..10)), network = Network {}
-  network.perform(:add_input)
-  for _ in 0..300 {
-    var picks = List<u8>(), kinds = List<Kind>()
+  network.add_input(1)
+  for _ in 0..400 {
+    var picks = List<u8>(), kinds = List<Kind>(), settings = List<(OptionKey, Text)>()
     for _ in 0..pad_count(edit rng) {
       picks.push(if rng.below(3) == 0 { u8(rng.below(20)) } else { 0 })
     }
 
     for _ in 0..pad_count(edit rng) { kinds.push(Kind.all[rng.below(2)]) }
-    network.perform(match rng.below(20) {
-      0 => :add_input
+    for _ in 0..rng.below(4) {
+      settings.push((OptionKey.all[rng.below(4)], awkward_text(edit rng)))
+    }
+
+    network.perform(match rng.below(27) {
+      0 => :add_input(u16(rng.below(200)))
       1 | 2 => :add_output(u8(rng.below(5)))
-      else => :connect(picks, kinds)
+      3..=6 => :reuse(u8(rng.below(3)), u8(rng.below(3)), settings)
+      7 | 8 => :connect_blindly(u8(rng.below(3)), picks)
+      9 => :offer_foreign_stream
+      else => :connect(picks, kinds, settings)
     })
   }
 
   network.check()
+}
+
+fn awkward_text(edit rng: random.Rng) -> Text {
+  characters = "a\\':=,;[] \n\0"
+  var text = ""
+  for _ in 0..rng.below(4) { text.push_char(Char(characters[rng.below(characters.size)])) }
+  text
 }
 
 fn pad_count(edit rng: random.Rng) -> Int {
