@@ -3,6 +3,7 @@
 
 import ./filter { Filter, Kind }
 import ./network { Node, Stream, is_output, outputs_of }
+import ./reading { ParsedFilter, Setting }
 
 // A stream's readers get the branches from 1 up. Branch 0 leads to its splitter or sink, if any.
 internal data Link { stream: Stream, branch: Size }
@@ -24,27 +25,17 @@ internal fn wire(nodes: [Node], outputs: [Stream]) -> Wiring {
 
   proved require every stream in outputs { has_source(nodes, stream) }
 
-  // A link is produced once and consumed once, or else doesn't appear at all.
-  claim every link: Link { result.producers(link) == result.consumers(link) <= 1 }
-
-  // No pad is left open, and none has a link of the wrong kind, even on a splitter or a sink.
-  claim every step in result.steps { fits(step) }
-
-  // Each of the caller's filters has a step, which reads and writes its streams in their order.
-  claim every at, node in nodes {
-    any step in result.steps { stands_for(step, node, at) }
-  }
-
-  claim carries(result.exits, outputs)
-
-  // Any other step only passes on the stream that it reads, so no link has another's content.
-  claim every step in result.steps { is_accounted_for(step, nodes) }
-  claim every link in result.entries { link.stream.source is :track(_, _) }
+  claim result.is_sound()
+  claim result.implements(nodes, outputs)
 
   var readers = Readers(), inputs = List<List<Link>>()
   for at, node in nodes {
     invariant inputs.size == at
       and every done, links in inputs { carries(links, nodes[done].inputs) }
+    invariant every links in inputs {
+      every link in links { link.branch > 0 }
+    }
+
     invariant every link: Link {
       inputs.sum(links => links.count_of(link)) == Int(is_branch(readers, link))
     }
@@ -80,10 +71,8 @@ internal fn wire(nodes: [Node], outputs: [Stream]) -> Wiring {
           + Int(is_placed(nodes, at, readers, link.stream) and is_trunk(readers, link))
     }
 
-    invariant every step in steps { fits(step) and is_accounted_for(step, nodes) }
-    invariant every done in 0..at {
-      any step in steps { stands_for(step, nodes[done], done) }
-    }
+    invariant every step in steps { fits(step) }
+    invariant stand_for(callers_steps(steps), nodes[..at])
 
     streams = outputs_of(node.filter, at)
     steps.push(Step {
@@ -100,7 +89,7 @@ internal fn wire(nodes: [Node], outputs: [Stream]) -> Wiring {
 
 // Counts one more reader for each stream, and returns the links that are theirs.
 fn new_branches(edit readers: Readers, streams: [Stream]) -> List<Link> {
-  claim carries(result, streams)
+  claim carries(result, streams) and every link in result { link.branch > 0 }
   claim every link: Link {
     Int(is_branch(old readers, link)) + result.count_of(link) == Int(is_branch(readers, link))
   }
@@ -169,6 +158,26 @@ spec fn has_source(nodes: [Node], stream: Stream) -> Bool {
     or (node < nodes.size and is_output(stream, nodes[node].filter, node))
 }
 
+// The rules that any wiring has to keep.
+internal spec fn Wiring.is_sound(self) -> Bool {
+  // A link is produced once and consumed once, or else doesn't appear at all.
+  (every link: Link { @producers(link) == @consumers(link) <= 1 })
+    // No pad is left open, and none has a link of the wrong kind, even on a splitter or a sink.
+    and (every step in @steps { fits(step) })
+    // Only tracks come in, and each at most once.
+    and (every link in @entries { link.stream.source is :track(_, _) })
+    and every link in @entries {
+      every other in @entries { link == other or link.stream != other.stream }
+    }
+}
+
+// Apart from splitters and sinks, there's exactly one step for each of the caller's filters, which
+// reads and writes its streams in their order. The exits carry the outputs' streams, in their
+// order.
+internal spec fn Wiring.implements(self, nodes: [Node], outputs: [Stream]) -> Bool {
+  stand_for(callers_steps(@steps), nodes) and carries(@exits, outputs)
+}
+
 spec fn Wiring.producers(self, link: Link) -> Int { @entries.count_of(link) + writes(@steps, link) }
 spec fn Wiring.consumers(self, link: Link) -> Int { reads(@steps, link) + @exits.count_of(link) }
 spec fn writes(steps: [Step], link: Link) -> Int { steps.sum(step => step.outputs.count_of(link)) }
@@ -190,14 +199,32 @@ spec fn stands_for(step: Step, node: Node, at: Int) -> Bool {
     }
 }
 
-spec fn is_accounted_for(step: Step, nodes: [Node]) -> Bool {
-  is_adapter(step) or any at, node in nodes { stands_for(step, node, at) }
+spec fn stand_for(steps: [Step], nodes: [Node]) -> Bool {
+  steps.size == nodes.size and every at, node in nodes { stands_for(steps[at], node, at) }
 }
 
+spec fn callers_steps(steps: [Step]) -> List<Step> { steps.filter(step => not is_adapter(step)) }
+
+// A splitter or a sink only passes on the stream that it reads, so no link has another's content.
+// It reads branch 0 and writes others, so it can't be fed by itself or by another adapter.
 spec fn is_adapter(step: Step) -> Bool {
-  step.filter.name is "split" | "asplit" | "nullsink" | "anullsink"
-    and step.inputs.size == 1
-    and every link in step.outputs { link.stream == step.inputs[0].stream }
+  step.inputs is [input]
+    and input.branch == 0
+    and (every link in step.outputs { link.stream == input.stream and link.branch > 0 })
+    and step.filter.parsed() == adapter_for(input.stream.kind, step.outputs.size)
+}
+
+// FFmpeg's own filter for passing a stream on to this many readers.
+spec fn adapter_for(kind: Kind, count: Int) -> ParsedFilter {
+  prefix = if kind == :audio { "a" } else { "" }
+  if count == 0 {
+    return ParsedFilter { name: prefix + "nullsink", settings: [] }
+  }
+
+  ParsedFilter {
+    name: prefix + "split",
+    settings: [Setting { key: "outputs", value: signed_decimal(count) }],
+  }
 }
 
 spec fn carries(links: [Link], streams: [Stream]) -> Bool {
@@ -224,7 +251,8 @@ spec fn is_placed(nodes: [Node], done: Int, readers: Readers, stream: Stream) ->
 
 spec fn adapted(before: [Step], after: [Step], streams: [Stream], readers: Readers) -> Bool {
   before.is_prefix_of(after)
-    and (every at in before.size..after.size { fits(after[at]) and is_adapter(after[at]) })
+    and (every at in before.size..after.size { fits(after[at]) })
+    and callers_steps(after) == callers_steps(before)
     and (every link: Link {
       reads(after, link)
         == reads(before, link)
