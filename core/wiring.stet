@@ -180,8 +180,14 @@ internal spec fn Wiring.implements(self, nodes: [Node], outputs: [Stream]) -> Bo
 
 spec fn Wiring.producers(self, link: Link) -> Int { @entries.count_of(link) + writes(@steps, link) }
 spec fn Wiring.consumers(self, link: Link) -> Int { reads(@steps, link) + @exits.count_of(link) }
-spec fn writes(steps: [Step], link: Link) -> Int { steps.sum(step => step.outputs.count_of(link)) }
-spec fn reads(steps: [Step], link: Link) -> Int { steps.sum(step => step.inputs.count_of(link)) }
+
+internal spec fn writes(steps: [Step], link: Link) -> Int {
+  steps.sum(step => step.outputs.count_of(link))
+}
+
+internal spec fn reads(steps: [Step], link: Link) -> Int {
+  steps.sum(step => step.inputs.count_of(link))
+}
 
 spec fn fits(step: Step) -> Bool {
   has_kinds(step.inputs, step.filter.inputs) and has_kinds(step.outputs, step.filter.outputs)
