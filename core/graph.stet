@@ -2,6 +2,7 @@
 
 import ./built { Built, InputMapping, OutputMapping, Track }
 import ./filter { Filter }
+import ./labels { Label, track_specifier }
 import ./network { ConnectError, Input, Node, Stream, outputs_of }
 import ./notation
 import ./wiring
@@ -88,10 +89,10 @@ pub fn Graph.build(self) -> Built {
   var exits = List<Stream>(), outputs = List<OutputMapping>()
   for output in @outputs {
     selector = match output.stream.source {
-      :track(input, track) => notation.track_specifier(input, output.stream.kind, track)
+      :track(input, track) => track_specifier(input, output.stream.kind, track)
       :pad(_, _) => {
         exits.push(output.stream)
-        notation.exit_label(exits.size - 1)
+        Label.exit(exits.size - 1).notation()
       }
     }
 
@@ -109,7 +110,7 @@ fn Graph.input_mappings(self) -> List<InputMapping> {
   var inputs = @input_names.map(name => InputMapping { name, tracks: [] })
   for stream in used {
     :track(input, number) = stream.source else continue
-    specifier = notation.track_specifier(input, stream.kind, number)
+    specifier = track_specifier(input, stream.kind, number)
     inputs[input].tracks.push(Track { kind: stream.kind, number, specifier })
   }
 
