@@ -1,26 +1,105 @@
 // Writes a wired network as text.
 
-import ./chains
-import ./labels { Labels, label_links }
-import ./wiring { Link, Wiring }
+import ./chains { is_joining, links_in, links_out }
+import ./filter { filter_reads_back }
+import ./labels { Labels, is_labeling, label_links, name_is_readable }
+import ./reading {
+  ParsedChain, ParsedFilter, ends_token, is_plain, plain_run_ends, read_chains, read_filters,
+  read_graph, read_labels,
+}
+import ./wiring { Link, Step, Wiring }
+
+part proofs/notation
 
 internal fn write(take wiring: Wiring) -> Text {
   proved require wiring.is_sound()
   proved require every link in wiring.exits { link.stream.source is :pad(_, _) }
 
+  claim spells(result, old wiring)
+
   joined = chains.join(take wiring.steps)
   given = label_links(wiring.entries, joined, wiring.exits)
   var text = ""
   for at, chain in joined {
+    invariant text == written_chains(joined[..at], given)
+    invariant every done in joined[..at] { is_labeled(done, given) }
+
     if at > 0 { text.push(';') }
-    add_labels(edit text, chain[0].inputs, given)
-    text.add(chain.map(step => step.filter.notation()).join(","))
-    add_labels(edit text, chain[chain.size - 1].outputs, given)
+    add_chain(edit text, chain, given)
   }
 
+  proof graph_reads_back(joined, given)
+  prove spells_as(text, old wiring, joined, given)
   text
 }
 
+fn add_chain(edit text: Text, chain: [Step], given: Labels) {
+  claim text == old text + written_chain(chain, given)
+  claim is_labeled(chain, given)
+
+  add_labels(edit text, chain[0].inputs, given)
+  for at, step in chain {
+    invariant text
+      == old text + written_labels(links_in(chain), given) + written_filters(chain[..at])
+
+    if at > 0 { text.push(',') }
+    text.add(step.filter.notation())
+  }
+
+  add_labels(edit text, chain[chain.size - 1].outputs, given)
+}
+
 fn add_labels(edit text: Text, links: [Link], given: Labels) {
-  for link in links { text.add(given[link].notation()) }
+  claim text == old text + written_labels(links, given)
+  claim every link in links { given.has(link) }
+
+  for at, link in links {
+    invariant text == old text + written_labels(links[..at], given)
+
+    text.add(given[link].notation())
+  }
+}
+
+// FFmpeg reads the text as exactly the wiring's steps, joined into chains and labeled.
+internal spec fn spells(text: [u8], wiring: Wiring) -> Bool {
+  any joined: List<List<Step>> {
+    any given: Labels { spells_as(text, wiring, joined, given) }
+  }
+}
+
+spec fn spells_as(text: [u8], wiring: Wiring, joined: [List<Step>], given: Labels) -> Bool {
+  is_joining(joined, wiring.steps)
+    and is_labeling(given, wiring.entries, wiring.exits)
+    and (every chain in joined { is_labeled(chain, given) })
+    and read_graph(text) == parsed_chains(joined, given)
+}
+
+spec fn is_labeled(chain: [Step], given: Labels) -> Bool {
+  chain.size > 0
+    and (every link in links_in(chain) { given.has(link) })
+    and every link in links_out(chain) { given.has(link) }
+}
+
+spec fn parsed_chains(joined: [List<Step>], given: Labels) -> List<ParsedChain> {
+  joined.map(chain => parsed_chain(chain, given))
+}
+
+spec fn parsed_chain(chain: [Step], given: Labels) -> ParsedChain {
+  ParsedChain {
+    inputs: names(links_in(chain), given),
+    filters: parsed_filters(chain),
+    outputs: names(links_out(chain), given),
+  }
+}
+
+spec fn parsed_filters(chain: [Step]) -> List<ParsedFilter> {
+  chain.map(step => step.filter.parsed())
+}
+
+spec fn names(links: [Link], given: Labels) -> List<List<u8>> {
+  links.map(link => name_of(link, given))
+}
+
+spec fn name_of(link: Link, given: Labels) -> List<u8> {
+  if given.get(link) is some(label) { label.name() } else { [] }
 }

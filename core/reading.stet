@@ -4,11 +4,71 @@
 import ./escaping { Layer }
 import ./filter { Kind }
 
-pub spec data Token { text: List<u8>, rest: List<u8> }
+// The labels are without their brackets.
+pub spec data ParsedChain {
+  inputs: List<List<u8>>,
+  filters: List<ParsedFilter>,
+  outputs: List<List<u8>>,
+}
+
+pub spec data ParsedFilter { name: List<u8>, settings: List<Setting> }
 pub spec data Setting { key: List<u8>, value: List<u8> }
 pub spec data Specifier { input: Int, kind: Kind, track: Int }
-pub spec data ParsedFilter { name: List<u8>, settings: List<Setting> }
+
+// Each of these is what was read, and the input that's left after it.
+pub spec data LabelsAndRest { labels: List<List<u8>>, rest: List<u8> }
+pub spec data FiltersAndRest { filters: List<ParsedFilter>, rest: List<u8> }
 pub spec data FilterAndRest { filter: ParsedFilter, rest: List<u8> }
+pub spec data Token { text: List<u8>, rest: List<u8> }
+
+// Reads a whole graph. It's none for a text that FFmpeg would refuse or cut short, and for the
+// forms that this package never writes, such as a label in the middle of a chain or a quoted name.
+pub spec fn read_graph(input: [u8]) -> List<ParsedChain>? {
+  if input.has(0) or input.starts_with("sws_flags=") { return none }
+  if input.size == 0 { [] } else { read_chains(input) }
+}
+
+// Reads `[in]filter,filter[out];…`.
+pub spec fn read_chains(input: [u8]) -> List<ParsedChain>? {
+  decreases input.size
+
+  inputs = try read_labels(input)
+  middle = try read_filters(inputs.rest)
+  outputs = try read_labels(middle.rest)
+  chain = ParsedChain { inputs: inputs.labels, filters: middle.filters, outputs: outputs.labels }
+  if outputs.rest.size == 0 { return [chain] }
+  if outputs.rest[0] != ';' { return none }
+  later = try read_chains(outputs.rest[1..])
+  [chain] + later
+}
+
+// Reads any number of labels, such as `[a][b]`.
+pub spec fn read_labels(input: [u8]) -> LabelsAndRest? {
+  decreases input.size
+
+  claim if result is some(read) { read.rest.size <= input.size }
+
+  if input.get(0) != '[' { return LabelsAndRest { labels: [], rest: input } }
+  end = 1 + plain_size(input[1..])
+  if end == 1 or input.get(end) != ']' { return none }
+  later = try read_labels(input[end + 1..])
+  LabelsAndRest { labels: [input[1..end]] + later.labels, rest: later.rest }
+}
+
+// Reads one or more filters, with commas between them.
+pub spec fn read_filters(input: [u8]) -> FiltersAndRest? {
+  decreases input.size
+
+  claim if result is some(read) { read.rest.size < input.size }
+
+  first = try read_filter(input)
+  if first.rest.get(0) != ',' {
+    return FiltersAndRest { filters: [first.filter], rest: first.rest }
+  }
+
+  later = try read_filters(first.rest[1..])
+  FiltersAndRest { filters: [first.filter] + later.filters, rest: later.rest }
+}
 
 // Reads `name` or `name=options`.
 pub spec fn read_filter(input: [u8]) -> FilterAndRest? {
