@@ -4,8 +4,9 @@ import ./built { Built, InputMapping, OutputMapping, Track }
 import ./filter { Filter }
 import ./labels { Label, track_specifier }
 import ./network { ConnectError, Input, Node, Stream, outputs_of }
-import ./notation
-import ./wiring
+import ./notation { exits_named, spells, uses_once }
+import ./reading { Specifier, read_specifier }
+import ./wiring { Wiring }
 
 // A filter can only be given streams that exist already, and gets all its inputs at once. So a
 // graph never has a cycle or an unconnected input.
@@ -84,10 +85,33 @@ pub fn Graph.build(self) -> Built {
     result.outputs[at].name == output.name and result.outputs[at].kind == output.stream.kind
   }
 
+  // Each label in the text is produced once, and consumed once by a filter or by an output.
+  claim every label: List<u8> {
+    uses_once(result.text, label, maps_of(result.outputs, label))
+  }
+
+  // The text has the graph's filters and connections, and nothing else but splitters and sinks.
+  claim any wired: Wiring {
+    wired.is_sound()
+      and wired.implements(@nodes, exit_streams(@outputs))
+      and spells(result.text, wired)
+  }
+
+  // Each output's selector leads to its stream.
+  claim every at, output in @outputs {
+    selects(result.outputs[at].selector, output.stream, exit_streams(@outputs[..at]).size)
+  }
+
   // A track that goes out unfiltered stays out of the graph, so that FFmpeg can copy it without
   // encoding it again.
   var exits = List<Stream>(), outputs = List<OutputMapping>()
-  for output in @outputs {
+  for done, output in @outputs {
+    invariant exits == exit_streams(@outputs[..done])
+    invariant every label: List<u8> { maps_of(outputs, label) == exits_named(label, exits.size) }
+    invariant outputs.size == done and every at, earlier in @outputs[..done] {
+      selects(outputs[at].selector, earlier.stream, exit_streams(@outputs[..at]).size)
+    }
+
     selector = match output.stream.source {
       :track(input, track) => track_specifier(input, output.stream.kind, track)
       :pad(_, _) => {
@@ -143,4 +167,22 @@ spec fn adds_node(before: Graph, after: Graph, filter: Filter, inputs: [Stream])
     and before.nodes.is_prefix_of(after.nodes)
     and after.nodes[before.nodes.size].filter == filter
     and after.nodes[before.nodes.size].inputs == inputs
+}
+
+// The streams of the outputs that come from filters, and so leave through the text.
+spec fn exit_streams(outputs: [Output]) -> List<Stream> {
+  outputs.map(output => output.stream).filter(stream => stream.source is :pad(_, _))
+}
+
+// A track is selected by its specifier, and a filter's stream by the label of the next exit.
+spec fn selects(selector: [u8], stream: Stream, earlier_exits: Int) -> Bool {
+  match stream.source {
+    :track(input, track) => read_specifier(selector)
+      == Specifier { input, kind: stream.kind, track }
+    :pad(_, _) => selector == "[out" + signed_decimal(earlier_exits) + "]"
+  }
+}
+
+spec fn maps_of(outputs: [OutputMapping], label: [u8]) -> Int {
+  outputs.count(output => output.selector == "[" + label + "]")
 }

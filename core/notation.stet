@@ -1,11 +1,11 @@
 // Writes a wired network as text.
 
-import ./chains { is_joining, links_in, links_out }
+import ./chains { hides_both_ends, is_joining, links_in, links_out }
 import ./filter { filter_reads_back }
-import ./labels { Labels, is_labeling, label_links, name_is_readable }
+import ./labels { Labels, is_labeling, label_links, name_is_readable, names_differ }
 import ./reading {
   ParsedChain, ParsedFilter, ends_token, is_plain, plain_run_ends, read_chains, read_filters,
-  read_graph, read_labels,
+  read_graph, read_labels, read_specifier,
 }
 import ./wiring { Link, Step, Wiring }
 
@@ -16,6 +16,9 @@ internal fn write(take wiring: Wiring) -> Text {
   proved require every link in wiring.exits { link.stream.source is :pad(_, _) }
 
   claim spells(result, old wiring)
+  claim every label: List<u8> {
+    uses_once(result, label, exits_named(label, old wiring.exits.size))
+  }
 
   joined = chains.join(take wiring.steps)
   given = label_links(wiring.entries, joined, wiring.exits)
@@ -30,6 +33,12 @@ internal fn write(take wiring: Wiring) -> Text {
 
   proof graph_reads_back(joined, given)
   prove spells_as(text, old wiring, joined, given)
+  prove every label: List<u8> {
+    uses_once(text, label, exits_named(label, old wiring.exits.size))
+  } by {
+    label_is_used_once(text, old wiring, joined, given, label)
+  }
+
   text
 }
 
@@ -65,6 +74,21 @@ internal spec fn spells(text: [u8], wiring: Wiring) -> Bool {
   any joined: List<List<Step>> {
     any given: Labels { spells_as(text, wiring, joined, given) }
   }
+}
+
+// A track is read at most once, and never written. Any other label is produced once and consumed
+// once, or else doesn't appear at all. `maps` is how many times -map consumes it.
+internal spec fn uses_once(text: [u8], label: [u8], maps: Int) -> Bool {
+  parsed = read_graph(text) else return false
+  produced = parsed.sum(chain => chain.outputs.count_of(label))
+  consumed = parsed.sum(chain => chain.inputs.count_of(label)) + maps
+  consumed <= 1 and produced == if read_specifier(label) is none { consumed } else { 0 }
+}
+
+// How many of the first `count` exits have this label.
+internal spec fn exits_named(label: [u8], count: Int) -> Int {
+  if count <= 0 { return 0 }
+  exits_named(label, count - 1) + Int(label == "out" + signed_decimal(count - 1))
 }
 
 spec fn spells_as(text: [u8], wiring: Wiring, joined: [List<Step>], given: Labels) -> Bool {

@@ -1,4 +1,5 @@
-// Shows that FFmpeg reads back what `write` writes, from a run of labels up to a whole graph.
+// Shows that FFmpeg reads back what `write` writes, from a run of labels up to a whole graph, and
+// that each label in it is used once.
 
 part of notation
 
@@ -133,4 +134,86 @@ proof fn graph_reads_back(joined: [List<Step>], given: Labels) {
       prove joined[0][0].filter.name == "sws_flags"
     }
   }
+}
+
+// A label is used as often as the one link that has it, if any does.
+
+spec fn is_owner(owner: Link?, label: [u8], given: Labels) -> Bool {
+  every link, _ in given { (name_of(link, given) == label) == (owner == link) }
+}
+
+spec fn count_owner(links: [Link], owner: Link?) -> Int {
+  if owner is some(link) { links.count_of(link) } else { 0 }
+}
+
+proof fn count_names(links: [Link], given: Labels, label: [u8], owner: Link?) {
+  require is_owner(owner, label, given), every link in links { given.has(link) }
+
+  claim names(links, given).count_of(label) == count_owner(links, owner)
+
+  if links.size > 0 { count_names(links[..links.size - 1], given, label, owner) }
+}
+
+proof fn count_in_chains(joined: [List<Step>], given: Labels, label: [u8], owner: Link?) {
+  require is_owner(owner, label, given), every chain in joined { is_labeled(chain, given) }
+
+  claim parsed_chains(joined, given).sum(chain => chain.inputs.count_of(label))
+    == if owner is some(link) { joined.sum(chain => links_in(chain).count_of(link)) } else { 0 }
+  claim parsed_chains(joined, given).sum(chain => chain.outputs.count_of(label))
+    == if owner is some(link) { joined.sum(chain => links_out(chain).count_of(link)) } else { 0 }
+
+  if joined.last() is some(last) {
+    count_in_chains(joined[..joined.size - 1], given, label, owner)
+    count_names(links_in(last), given, label, owner)
+    count_names(links_out(last), given, label, owner)
+    prove parsed_chains(joined, given)
+      == parsed_chains(joined[..joined.size - 1], given) + [parsed_chain(last, given)]
+  }
+}
+
+proof fn count_in_exits(exits: [Link], given: Labels, label: [u8], owner: Link?) {
+  require is_owner(owner, label, given)
+  require every position, link in exits {
+    given.get(link) is some(:exit(number)) and number == position
+  }
+
+  claim exits_named(label, exits.size) == count_owner(exits, owner)
+
+  if exits.size > 0 { count_in_exits(exits[..exits.size - 1], given, label, owner) }
+}
+
+proof fn label_is_used_once(
+  text: [u8],
+  wiring: Wiring,
+  joined: [List<Step>],
+  given: Labels,
+  label: [u8],
+) {
+  require wiring.is_sound(), spells_as(text, wiring, joined, given)
+  require every link: Link { hides_both_ends(joined, wiring.steps, link) }
+
+  claim uses_once(text, label, exits_named(label, wiring.exits.size))
+
+  spec owner: Link? = given.keys().first_where(link => name_of(link, given) == label)
+  if owner is some(link) {
+    prove every other, its_label in given {
+      (name_of(other, given) == label) == (other == link)
+    } by {
+      names_differ(its_label, given[link])
+    }
+
+    name_is_readable(given[link])
+    prove hides_both_ends(joined, wiring.steps, link)
+    prove wiring.entries.has(link) == (read_specifier(label) is not none)
+    spec entering = wiring.entries.count_of(link)
+    spec produced = joined.sum(chain => links_out(chain).count_of(link))
+    spec consumed =
+      joined.sum(chain => links_in(chain).count_of(link)) + wiring.exits.count_of(link)
+    prove produced >= 0
+    prove entering + produced == consumed <= 1
+    prove entering == Int(read_specifier(label) is not none)
+  }
+
+  count_in_chains(joined, given, label, owner)
+  count_in_exits(wiring.exits, given, label, owner)
 }
