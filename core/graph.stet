@@ -85,6 +85,9 @@ pub fn Graph.build(self) -> Built {
     result.outputs[at].name == output.name and result.outputs[at].kind == output.stream.kind
   }
 
+  // Each input lists just the tracks of its own that are used, under their own specifiers.
+  claim @lists_tracks(result.inputs)
+
   // Each label in the text is produced once, and consumed once by a filter or by an output.
   claim every label: List<u8> {
     uses_once(result.text, label, maps_of(result.outputs, label))
@@ -127,12 +130,21 @@ pub fn Graph.build(self) -> Built {
 }
 
 fn Graph.input_mappings(self) -> List<InputMapping> {
+  claim result.map(input => input.name) == @input_names and @lists_tracks(result)
+
   var used = Set<Stream>()
   for node in @nodes { used.extend(node.inputs) }
   for output in @outputs { used.add(output.stream) }
 
   var inputs = @input_names.map(name => InputMapping { name, tracks: [] })
+  prove every stream: Stream { used.has(stream) == @uses(stream) }
   for stream in used {
+    invariant inputs.map(input => input.name) == @input_names and are_specified(inputs)
+    invariant every other: Stream {
+      listings(inputs, other)
+        == Int(other.source is :track(_, _) and used.has(other) and not _rest.has(other))
+    }
+
     :track(input, number) = stream.source else continue
     specifier = track_specifier(input, stream.kind, number)
     inputs[input].tracks.push(Track { kind: stream.kind, number, specifier })
@@ -167,6 +179,30 @@ spec fn adds_node(before: Graph, after: Graph, filter: Filter, inputs: [Stream])
     and before.nodes.is_prefix_of(after.nodes)
     and after.nodes[before.nodes.size].filter == filter
     and after.nodes[before.nodes.size].inputs == inputs
+}
+
+spec fn Graph.uses(self, stream: Stream) -> Bool {
+  @nodes.any(node => node.inputs.has(stream)) or @outputs.any(output => output.stream == stream)
+}
+
+spec fn Graph.lists_tracks(self, inputs: [InputMapping]) -> Bool {
+  are_specified(inputs) and every stream: Stream {
+    listings(inputs, stream) == Int(stream.source is :track(_, _) and @uses(stream))
+  }
+}
+
+spec fn are_specified(inputs: [InputMapping]) -> Bool {
+  every input, mapping in inputs {
+    every track in mapping.tracks {
+      read_specifier(track.specifier) == Specifier { input, kind: track.kind, track: track.number }
+    }
+  }
+}
+
+spec fn listings(inputs: [InputMapping], stream: Stream) -> Int {
+  :track(input, number) = stream.source else return 0
+  mapping = inputs.get(input) else return 0
+  mapping.tracks.count(track => track.kind == stream.kind and track.number == number)
 }
 
 // The streams of the outputs that come from filters, and so leave through the text.
