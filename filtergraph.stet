@@ -2,6 +2,8 @@
 
 pub module
 
+must only panic explicitly
+
 import ./core/built
 import ./core/filter
 import ./core/graph

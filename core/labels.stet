@@ -21,6 +21,7 @@ internal fn label_links(entries: [Link], chains: [List<Step>], exits: [Link]) ->
     every other in entries { link == other or link.stream != other.stream }
   }
 
+  proved require every chain in chains { chain.size > 0 }
   proved require every link in exits { exits.count_of(link) == 1 and not entries.has(link) }
 
   claim is_labeling(result, entries, exits)

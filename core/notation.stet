@@ -22,10 +22,13 @@ internal fn write(take wiring: Wiring) -> Text {
 
   joined = chains.join(take wiring.steps)
   given = label_links(wiring.entries, joined, wiring.exits)
+  prove every chain in joined { is_labeled(chain, given) } by {
+    chain_is_labeled(chain, old wiring, joined, given)
+  }
+
   var text = ""
   for at, chain in joined {
     invariant text == written_chains(joined[..at], given)
-    invariant every done in joined[..at] { is_labeled(done, given) }
 
     if at > 0 { text.push(';') }
     add_chain(edit text, chain, given)
@@ -43,8 +46,9 @@ internal fn write(take wiring: Wiring) -> Text {
 }
 
 fn add_chain(edit text: Text, chain: [Step], given: Labels) {
+  proved require is_labeled(chain, given)
+
   claim text == old text + written_chain(chain, given)
-  claim is_labeled(chain, given)
 
   add_labels(edit text, chain[0].inputs, given)
   for at, step in chain {
@@ -59,8 +63,9 @@ fn add_chain(edit text: Text, chain: [Step], given: Labels) {
 }
 
 fn add_labels(edit text: Text, links: [Link], given: Labels) {
+  proved require every link in links { given.has(link) }
+
   claim text == old text + written_labels(links, given)
-  claim every link in links { given.has(link) }
 
   for at, link in links {
     invariant text == old text + written_labels(links[..at], given)

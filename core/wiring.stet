@@ -100,7 +100,7 @@ fn new_branches(edit readers: Readers, streams: [Stream]) -> List<Link> {
 
   var links = List<Link>()
   for stream in streams {
-    branch = reader_count(readers, stream) + 1
+    branch = Size.of(reader_count(readers, stream) + 1) else panic("each reader takes up memory")
     readers[stream] = branch
     links.push(Link { stream, branch })
   }

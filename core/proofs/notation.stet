@@ -217,3 +217,25 @@ proof fn label_is_used_once(
   count_in_chains(joined, given, label, owner)
   count_in_exits(wiring.exits, given, label, owner)
 }
+
+// A link into a chain comes from an input file or out of a chain, and so it has a label.
+proof fn chain_is_labeled(chain: [Step], wiring: Wiring, joined: [List<Step>], given: Labels) {
+  require joined.has(chain), chain.size > 0, wiring.is_sound()
+  require every link: Link { hides_both_ends(joined, wiring.steps, link) }
+  require every link in wiring.entries { given.has(link) }
+  require every link: Link {
+    if joined.sum(other => links_out(other).count_of(link)) > 0 { given.has(link) }
+  }
+
+  claim is_labeled(chain, given)
+
+  prove every link in links_out(chain) { given.has(link) } by {
+    prove joined.sum(other => links_out(other).count_of(link)) > 0
+  }
+
+  prove every link in links_in(chain) { given.has(link) } by {
+    prove joined.sum(other => links_in(other).count_of(link)) > 0
+    prove hides_both_ends(joined, wiring.steps, link)
+    prove wiring.entries.count_of(link) + joined.sum(other => links_out(other).count_of(link)) > 0
+  }
+}
