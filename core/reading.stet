@@ -188,3 +188,14 @@ pub spec fn trimmed(text: [u8], protected: Int) -> [u8] {
 }
 
 pub spec fn is_whitespace(byte: u8) -> Bool { byte is ' ' | '\t' | '\n' | '\r' }
+
+// No test can run these definitions, so here they are on some forms that FFmpeg's manual gives a
+// meaning to. The round trips alone would still hold of a reading that ignored a separator.
+pub proof fn reads_like_ffmpeg() {
+  claim read_token(`a\,b,c`, :graph) == Token { text: "a,b", rest: ",c" }
+  claim read_token("'a;b';c", :graph) == Token { text: "a;b", rest: ";c" }
+  claim read_token("a:b[c]", :graph) == Token { text: "a:b", rest: "[c]" }
+  claim read_token(" a :b", :option) == Token { text: "a", rest: ":b" }
+  claim read_specifier("1:a:12") == Specifier { input: 1, kind: :audio, track: 12 }
+  claim read_labels("[a][b]c") == LabelsAndRest { labels: ["a", "b"], rest: "c" }
+}

@@ -60,11 +60,18 @@ test "a refusal's message says what's wrong" {
   _ = Filter.video("scale=2") catch e { messages.push("{e}") }
   _ = Filter.video("sws_flags") catch e { messages.push("{e}") }
   _ = Filter.video("scale").option("w=", :int(2)) catch e { messages.push("{e}") }
+  _ = Filter.video("scale").option("w", :text("\0")) catch e { messages.push("{e}") }
+  _ = graph.apply(Filter("anullsink", [:audio], []), [sound]) catch e { messages.push("{e}") }
+  var other = Graph()
+  other.add_output("sound", sound) catch e { messages.push("{e}") }
   expect messages == [
     "input 0 of hflip only takes video",
     "hflip takes 1 stream, but was given 0",
     "a filter's name has only letters, digits and _, as in 'scale' or 'scale@small', not 'scale=2'",
     "sws_flags is a directive of FFmpeg's, and not a filter",
     "an option's key has only letters, digits, _, - and ., so it can't be 'w='",
+    "the option w has a NUL character, which would cut the graph short",
+    "anullsink doesn't have exactly one output, so use connect, not apply",
+    "the stream belongs to another graph",
   ]
 }
