@@ -41,7 +41,7 @@ internal fn wire(nodes: [Node], outputs: [Stream]) -> Wiring {
     }
 
     invariant every stream: Stream {
-      if readers.has(stream) { has_source(nodes, stream) }
+      if readers.has(stream) { has_source(nodes, stream) and is_read_by(nodes, stream) }
     }
 
     inputs.push(new_branches(edit readers, node.inputs))
@@ -173,9 +173,15 @@ internal spec fn Wiring.is_sound(self) -> Bool {
 
 // Apart from splitters and sinks, there's exactly one step for each of the caller's filters, which
 // reads and writes its streams in their order. The exits carry the outputs' streams, in their
-// order.
+// order. No track comes in that the caller didn't use.
 internal spec fn Wiring.implements(self, nodes: [Node], outputs: [Stream]) -> Bool {
-  stand_for(callers_steps(@steps), nodes) and carries(@exits, outputs)
+  stand_for(callers_steps(@steps), nodes)
+    and carries(@exits, outputs)
+    and every link in @entries { is_read_by(nodes, link.stream) or outputs.has(link.stream) }
+}
+
+spec fn is_read_by(nodes: [Node], stream: Stream) -> Bool {
+  nodes.any(node => node.inputs.has(stream))
 }
 
 spec fn Wiring.producers(self, link: Link) -> Int { @entries.count_of(link) + writes(@steps, link) }
