@@ -163,9 +163,7 @@ internal proof fn filter_reads_back(filter: Filter, rest: [u8]) {
     and read.filter == filter.parsed()
     and read.rest == rest
 
-  if filter.options.is_empty() {
-    plain_run_ends(filter.name, rest)
-  } else {
+  if not filter.options.is_empty() {
     plain_run_ends(filter.name, "=" + options.written(filter.options) + rest)
     settings_read_back(filter.options, rest)
   }

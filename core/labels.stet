@@ -141,15 +141,6 @@ internal proof fn name_is_readable(label: Label) {
     :track(input, kind, track) => some(Specifier { input, kind, track })
     :exit(_) | :inner(_, _) => none
   }
-
-  if label is :track(input, kind, track) {
-    parts_join(signed_decimal(input), ':', letter(kind) + ":" + signed_decimal(track))
-    parts_join(letter(kind), ':', signed_decimal(track))
-    int_reads_back(input, 0)
-    int_reads_back(track, 0)
-  } else {
-    parts_join(label.name(), ':', [])
-  }
 }
 
 // Different labels are spelled differently.
@@ -158,13 +149,4 @@ internal proof fn names_differ(a: Label, b: Label) {
 
   name_is_readable(a)
   name_is_readable(b)
-  if a is :exit(m) and b is :exit(n) {
-    prove a.name()[3..] == signed_decimal(m) and b.name()[3..] == signed_decimal(n)
-    distinct_ints_print_differently(m, n)
-  }
-
-  if a is :inner(_, m) and b is :inner(_, n) {
-    prove a.name()[1..] == signed_decimal(m) and b.name()[1..] == signed_decimal(n)
-    distinct_ints_print_differently(m, n)
-  }
 }

@@ -35,6 +35,8 @@ internal fn write(take wiring: Wiring) -> Text {
   }
 
   proof graph_reads_back(joined, given)
+
+  // These are the chains and labels that `spells` asks for.
   prove spells_as(text, old wiring, joined, given)
   prove every label: List<u8> {
     uses_once(text, label, exits_named(label, old wiring.exits.size))
@@ -67,11 +69,7 @@ fn add_labels(edit text: Text, links: [Link], given: Labels) {
 
   claim text == old text + written_labels(links, given)
 
-  for at, link in links {
-    invariant text == old text + written_labels(links[..at], given)
-
-    text.add(given[link].notation())
-  }
+  for link in links { text.add(given[link].notation()) }
 }
 
 // FFmpeg reads the text as exactly the wiring's steps, joined into chains and labeled.

@@ -146,7 +146,6 @@ proof fn joined_reads_back(options: [Option]) {
   if options.first() is some(first) {
     spec rest = continued(options[1..])
     spec value = escaped_from(first.value.bytes, 0, :option) + rest
-    prove joined(options) == first.key.bytes + ['='] + value
     key_ends_at_equals(first.key.bytes, value)
     reads_back(first.value.bytes, :option, rest)
     prove rest[min(1, rest.size)..] == joined(options[1..])

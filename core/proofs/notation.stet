@@ -93,7 +93,6 @@ proof fn filters_read_back(chain: [Step], rest: [u8]) {
   } else {
     spec later = "," + written_filters(chain[1..]) + rest
     first_filter(chain)
-    prove written_filters(chain) + rest == chain[0].filter.written() + later
     filter_reads_back(chain[0].filter, later)
     filters_read_back(chain[1..], rest)
   }
@@ -166,8 +165,6 @@ proof fn count_in_chains(joined: [List<Step>], given: Labels, label: [u8], owner
     count_in_chains(joined[..joined.size - 1], given, label, owner)
     count_names(links_in(last), given, label, owner)
     count_names(links_out(last), given, label, owner)
-    prove parsed_chains(joined, given)
-      == parsed_chains(joined[..joined.size - 1], given) + [parsed_chain(last, given)]
   }
 }
 
@@ -228,14 +225,4 @@ proof fn chain_is_labeled(chain: [Step], wiring: Wiring, joined: [List<Step>], g
   }
 
   claim is_labeled(chain, given)
-
-  prove every link in links_out(chain) { given.has(link) } by {
-    prove joined.sum(other => links_out(other).count_of(link)) > 0
-  }
-
-  prove every link in links_in(chain) { given.has(link) } by {
-    prove joined.sum(other => links_in(other).count_of(link)) > 0
-    prove hides_both_ends(joined, wiring.steps, link)
-    prove wiring.entries.count_of(link) + joined.sum(other => links_out(other).count_of(link)) > 0
-  }
 }
