@@ -58,16 +58,26 @@ A call fails with a `BadFilterName`, an `OptionError` or a `ConnectError`, and t
 - **The text and the arguments aren't quoted for a shell.** Pass them to FFmpeg directly, or quote each with `shlex.quote`, as the demo does.
 
 ## What's proved
-- **Sound and pictures aren't mixed up.** `connect` succeeds exactly when each of the filter's inputs gets one of the graph's streams of its declared kind. The links on every filter, splitter and sink are of the kinds that it declares.
-- **Each link is produced once and consumed once,** after the splitters and sinks are added.
-- **Order is kept.** Each filter's links carry the streams that were connected to it, in their order. The input and output mappings list their names in the order that they were declared.
-- **Joining chains** loses and repeats no filter, and only joins a sole output to the sole input that reads it.
-- **Options survive.** A text that's set is held as it was given. Undoing FFmpeg's two layers of escaping gives back exactly the keys and values that a filter holds, and stops where its options end. That's by the definition of FFmpeg's reading in core/reading.stet.
+The proofs run from each call to the text and the mappings that `build` returns. What they say of the text goes by the definition of FFmpeg's reading in core/reading.stet.
+
+- **Each call does just what it says.** `add_input`, `add_output`, `connect` and `apply` add their one thing, and leave the rest of the graph alone. A call that's refused changes nothing.
+- **Sound and pictures aren't mixed up.** `connect` succeeds exactly when each of the filter's inputs gets one of the graph's streams of its declared kind, and so does `apply` for a filter with one output. In the text, every filter, splitter and sink is connected to the kinds that it takes.
+- **Each label in the text is produced once and consumed once,** by a filter or by an output's selector. The text reads each track at most once, and only if you used it.
+- **The text has your filters and connections, and no others.** Each use of a filter appears once, with its name and options, and gets the streams that you connected to it, in their order. Anything else is a splitter or a sink whose name and count suit its links. So no name or value can add a filter, an option or a connection.
+- **The mappings fit the text.** Inputs and outputs are listed in the order that they were declared, and each output's selector leads to its stream. Each input lists exactly the tracks that are used, and a specifier names its track's file, kind and number. `arguments` has every input, then the text if there is any, and then every selector, in order.
+- **Options survive.** A text that's set reaches its filter as it was given, an integer in decimal, and a flag as 1 or 0. Setting an option replaces only the one with exactly that key, and each keeps its place.
+- **Just the valid names are accepted.** A filter's name is accepted exactly when it follows the rule in NOTES.md. An option with a text, an integer or a flag is accepted exactly when its key does, and its value has no NUL.
+- **No index or lookup can fail.**
+
+## Where the proofs stop
+- Nothing has been run through FFmpeg itself. Both the definition and the tests' reader were written from knowledge of its parser, so a mistake about FFmpeg could be in both.
+- They take your declarations as true, and know a stream only by its position and kind. See "What's up to you".
+- They cover the calls that return. Four conditions that only a bug in the package could break are checked at run time, by a `panic`: an escaped text is still valid UTF-8, a splitter's count is a valid option, a stream's count of readers fits in a `Size`, and each link that enters the graph comes from a file.
 
 ## What's only tested
-- Handing each stage's result to the next, turning links into labels and selectors, and putting the final text together. The tests read the text of generated networks back by FFmpeg's rules, and compare it with what was declared.
-- Checking filters' names, leaving the other options alone when one is set, spelling numbers and durations, and listing an input's tracks.
-- That a splitter's or a sink's name and count suit its links, and that every straight run is joined.
+- How floats and durations are spelled, and that they're accepted. That their spelling then reaches the filter is proved.
+- That the text is no longer than it needs to be: every straight run is joined, and there's no needless splitter or sink.
+- The order of an input's tracks, how labels are numbered, and which error and message a refusal has.
 - Size. test/large.stet builds graphs of 200,000 filters, in under a second each.
 
-Nothing has been run through FFmpeg itself. Both the definition and the tests' reader were written from knowledge of its parser.
+The tests also cover much of what's proved, by other means. They declare generated networks, with options, reused filters and refused calls, read the text back with a reader of their own, and compare it with what was declared.
