@@ -72,7 +72,7 @@ The proofs run from each call to the text and the mappings that `build` returns.
 ## Where the proofs stop
 - Nothing has been run through FFmpeg itself. Both the definition and the tests' reader were written from knowledge of its parser, so a mistake about FFmpeg could be in both.
 - They take your declarations as true, and know a stream only by its position and kind. See "What's up to you".
-- They cover the calls that return. Four conditions that only a bug in the package could break are checked at run time, by a `panic`: an escaped text is still valid UTF-8, a splitter's count is a valid option, a stream's count of readers fits in a `Size`, and each link that enters the graph comes from a file.
+- They cover the calls that return. Four conditions that only a bug in the package could break are checked at run time, by a `panic`: an escaped text is still valid UTF-8, a splitter's count is a valid option, a stream's count of readers fits in a `Size`, and each link that enters the graph comes from a file. One counter is checked for overflow too.
 
 ## What's only tested
 - How floats and durations are spelled, and that they're accepted. That their spelling then reaches the filter is proved.
