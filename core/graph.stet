@@ -17,6 +17,13 @@ pub type Graph { input_names: List<Text>, nodes: List<Node>, outputs: List<Outpu
   }
   claim every output in @outputs { has_stream(@input_names.size, @nodes, output.stream) }
 
+  // A stream that the graph has can still be used after any call.
+  claim every pub method {
+    every stream: Stream {
+      if (old self).has(stream) { @has(stream) }
+    }
+  }
+
 data Output { name: Text, stream: Stream }
 
 pub fn Graph.new() -> Graph {
@@ -30,6 +37,7 @@ pub fn Graph.new() -> Graph {
 pub fn Graph.add_input(edit self, name: Str) -> Input {
   claim @input_names == old @input_names + [name] and result.index == old @input_names.size
   claim @nodes == old @nodes and @outputs == old @outputs
+  claim every track: Size { @has(result.video(track)) and @has(result.audio(track)) }
 
   @input_names.push(name)
   Input { index: @input_names.size - 1 }
@@ -48,6 +56,10 @@ pub fn Graph.connect(edit self, filter: Filter, inputs: [Stream]) -> List<Stream
     }
   }
 
+  claim if succeeds {
+    every stream in result { @has(stream) }
+  }
+
   if not inputs.all(stream => @has(stream)) { fail :unknown_stream }
   @nodes.push(Node(filter, inputs))
   outputs_of(filter, @nodes.size - 1)
@@ -59,7 +71,7 @@ pub fn Graph.apply(edit self, filter: Filter, inputs: [Stream]) -> Stream fails 
   claim if fails { identical(self, old self) }
   claim if succeeds { adds_node(old self, self, filter, inputs) }
   claim if succeeds {
-    [result.kind] == filter.outputs and result.source == :pad(old @nodes.size, 0)
+    [result.kind] == filter.outputs and result.source == :pad(old @nodes.size, 0) and @has(result)
   }
 
   if filter.outputs.size != 1 { fail :not_one_output(filter.name) }
