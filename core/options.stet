@@ -47,7 +47,7 @@ OptionError is Shown {
 }
 
 pub fn Option.new(key: Str, value: Value) -> Option fails OptionError {
-  claim if succeeds { result.key == key }
+  claim if succeeds { result.key == key and result.value == value.spelling() }
   claim if succeeds and value is :text(text) { result.value == text }
   claim if succeeds and value is :int(number) { result.value == signed_decimal(number) }
   claim if succeeds and value is :flag(is_set) { result.value == signed_decimal(Int(is_set)) }
