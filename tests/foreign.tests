@@ -1,6 +1,7 @@
 // A stream that's given to the wrong graph must never be taken for a different one.
 
-import filtergraph { Filter, Graph }
+import filtergraph { Built, Filter, Graph, Kind, Stream }
+import ./reader
 
 test "another graph's track isn't taken for a different file's" {
   var trailer = Graph(), graph = Graph()
@@ -17,4 +18,131 @@ test "a stream that was made after a copy isn't taken for one of the copy's own"
   blurred = graph.apply(Filter.video("boxblur"), [picture])
   _ = variant.apply(Filter.video("hflip"), [picture])
   expect variant.add_output("blurred", blurred) fails :unknown_stream
+}
+
+// There are few choices, so that two steps often differ in just one.
+type Bit = Int where 0 <= it <= 1
+type Pick = Int where 0 <= it <= 3
+type Picks = List<Pick> where it.size <= 2
+type Kinds = List<Kind> where it.size <= 2
+type Step = add_input(name: Bit) | connect(name: Bit, level: Bit, inputs: Picks, outputs: Kinds)
+type Steps = List<Step> where it.size <= 4
+
+// The content says how the stream is made, all the way back to the files.
+data KnownStream { stream: Stream, content: Text }
+
+type Draft { graph: Graph = Graph(), streams: List<KnownStream> = [] }
+
+fn Draft.perform(edit self, step: Step) {
+  match step {
+    :add_input(name) => {
+      input = @graph.add_input("file{name}")
+      @streams.push(KnownStream { stream: input.audio(), content: "file{name}:a:0" })
+      @streams.push(KnownStream { stream: input.video(), content: "file{name}:v:0" })
+      @streams.push(KnownStream { stream: input.video(1), content: "file{name}:v:1" })
+    }
+    :connect(name, level, picks, outputs) => {
+      chosen = picks.map(pick => @streams[@streams.size - 1 - pick % @streams.size])
+      streams = chosen.map(known => known.stream)
+      filter = Filter("f{name}", streams.map(stream => stream.kind), outputs)
+      for pad, stream in @graph.connect(filter.option("level", :int(level)), streams) {
+        content = filtered("f{name}", "{level}", chosen.map(known => known.content), pad)
+        @streams.push(KnownStream { stream, content })
+      }
+    }
+  }
+}
+
+fn filtered(name: Str, level: Str, inputs: [Text], pad: Int) -> Text {
+  "{name}={level}({inputs.join(", ")})#{pad}"
+}
+
+// Reads the text back, and says what the first output would hold.
+fn content_of_output(built: Built) -> Text {
+  var contents = Map<Text, Text>(), chained = List<Text>()
+  for input in built.inputs {
+    for track in input.tracks {
+      contents[track.specifier] = "{input.name}:{track.kind.name[..1]}:{track.number}"
+    }
+  }
+
+  for filter in reader.parse(built.text) {
+    inputs = filter.input_labels.map(label => contents[label]) + chained
+    outputs = List.filled_by(filter.output_labels.size + Int(filter.is_continued), pad => {
+      if filter.name.ends_with("split") { return inputs[0] }
+      filtered(filter.name, filter.options[0].1, inputs, pad)
+    })
+
+    for pad, label in filter.output_labels { contents[label] = outputs[pad] }
+    chained = copy outputs[filter.output_labels.size..]
+  }
+
+  contents[built.outputs[0].selector.trim_prefix("[").trim_suffix("]")]
+}
+
+// Offers the stream as an output and to a filter. Both have to refuse it, or else get its content.
+fn is_accepted(graph: Graph, known: KnownStream) -> Bool {
+  probe = Filter("probe", [known.stream.kind], [:video]).option("level", :int(0))
+  var direct = copy graph, probed = copy graph
+  direct.add_output("direct", known.stream) catch e {
+    expect e == :unknown_stream
+    expect probed.apply(probe, [known.stream]) fails :unknown_stream
+    return false
+  }
+
+  probed.add_output("probed", probed.apply(probe, [known.stream]))
+  expect content_of_output(direct.build()) == known.content
+  expect content_of_output(probed.build()) == filtered("probe", "0", [known.content], 0)
+  true
+}
+
+// Two graphs start as copies, each takes a step of its own, and then they take the same ones again.
+fn expect_no_mix_up(before: [Step], ours: Step, theirs: Step, after: [Step]) {
+  var draft = Draft {}
+  draft.perform(:add_input(0))
+  for step in before { draft.perform(step) }
+  shared_count = draft.streams.size
+
+  var other = copy draft
+  draft.perform(ours)
+  other.perform(theirs)
+  for step in after {
+    draft.perform(step)
+    other.perform(step)
+  }
+
+  for known in draft.streams { expect is_accepted(draft.graph, known) }
+  for at, known in other.streams { expect is_accepted(draft.graph, known) or at >= shared_count }
+}
+
+test "a stream keeps its content in any graph that accepts it" (
+  before: Steps,
+  ours: Step,
+  theirs: Step,
+  after: Steps,
+) {
+  expect_no_mix_up(before, ours, theirs, after)
+}
+
+test "the smallest difference between two graphs is noticed, even several filters later" {
+  steps: List<Step> = [
+    :add_input(0),
+    :add_input(1),
+    :connect(0, 0, [0], [:video]),
+    :connect(1, 0, [0], [:video]),
+    :connect(0, 1, [0], [:video]),
+    :connect(0, 0, [1], [:video]),
+    :connect(0, 0, [2], [:video]),
+    :connect(0, 0, [3], [:video]),
+    :connect(0, 0, [0, 1], [:video]),
+    :connect(0, 0, [1, 0], [:video]),
+    :connect(0, 0, [0], [:video, :video]),
+  ]
+
+  next: Step = :connect(0, 0, [0], [:video])
+  for ours in steps {
+    for theirs in steps {
+      expect_no_mix_up([:add_input(1)], ours, theirs, [next, next])
+    }
+  }
 }
