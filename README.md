@@ -54,13 +54,14 @@ A call fails with a `BadFilterName`, an `OptionError` or a `ConnectError`, and t
 ## What's up to you
 - **Declare each filter truthfully.** The package has no list of FFmpeg's filters. If an option sets the number of pads, as `inputs` does for `amix`, set it to match your declaration.
 - **A filter may give its own meaning to the value that it receives.** For instance, `drawtext` expands `%` and `\` unless `expansion` is `none`.
-- **Use a stream only with its own graph,** or a copy of that. One from another graph is refused, unless this graph has a stream of that kind in the same position, and then it means that one.
+- **Use a stream with its own graph,** or with a copy that was made after the stream was. Any other graph refuses it, unless it has the same stream in the same position, made by the same filters from files with the same names.
 - **The text and the arguments aren't quoted for a shell.** Pass them to FFmpeg directly, or quote each with `shlex.quote`, as the demo does.
 
 ## What's proved
 The proofs run from each call to the text and the mappings that `build` returns. What they say of the text goes by the definition of FFmpeg's reading in core/reading.stet.
 
 - **Each call does just what it says.** `add_input`, `add_output`, `connect` and `apply` add their one thing, and leave the rest of the graph alone. A call that's refused changes nothing.
+- **A graph accepts its own streams,** however many calls later they're used.
 - **Sound and pictures aren't mixed up.** `connect` succeeds exactly when each of the filter's inputs gets one of the graph's streams of its declared kind, and so does `apply` for a filter with one output. In the text, every filter, splitter and sink is connected to the kinds that it takes.
 - **Each label in the text is produced once and consumed once,** by a filter or by an output's selector. The text reads each track at most once, and only if you used it.
 - **The text has your filters and connections, and no others.** Each use of a filter appears once, with its name and options, and gets the streams that you connected to it, in their order. Anything else is a splitter or a sink whose name and count suit its links. So no name or value can add a filter, an option or a connection.
@@ -71,10 +72,11 @@ The proofs run from each call to the text and the mappings that `build` returns.
 
 ## Where the proofs stop
 - Nothing has been run through FFmpeg itself. Both the definition and the tests' reader were written from knowledge of its parser, so a mistake about FFmpeg could be in both.
-- They take your declarations as true, and know a stream only by its position and kind. See "What's up to you".
+- They take your declarations as true. See "What's up to you".
 - They cover the calls that return. Four conditions that only a bug in the package could break are checked at run time, by a `panic`: an escaped text is still valid UTF-8, a splitter's count is a valid option, a stream's count of readers fits in a `Size`, and each link that enters the graph comes from a file. One counter is checked for overflow too.
 
 ## What's only tested
+- That another graph's stream is never taken for a different one. The check compares 64-bit hashes, so it catches mistakes, but someone could construct two streams that it confuses.
 - How floats and durations are spelled, and that they're accepted. That their spelling then reaches the filter is proved.
 - That the text is no longer than it needs to be: every straight run is joined, and there's no needless splitter or sink.
 - The order of an input's tracks, how labels are numbered, and which error and message a refusal has.

@@ -3,7 +3,7 @@
 import ./built { Built, InputMapping, OutputMapping, Track }
 import ./filter { Filter }
 import ./labels { Label, track_specifier }
-import ./network { ConnectError, Input, Node, Stream, outputs_of }
+import ./network { ConnectError, Input, Node, Stream, StreamId, file_fingerprint }
 import ./notation { exits_named, spells, uses_once }
 import ./reading { Specifier, read_specifier }
 import ./wiring { Wiring }
@@ -24,7 +24,7 @@ pub type Graph { input_names: List<Text>, nodes: List<Node>, outputs: List<Outpu
     }
   }
 
-data Output { name: Text, stream: Stream }
+data Output { name: Text, stream: StreamId }
 
 pub fn Graph.new() -> Graph {
   claim result.input_names.is_empty() and result.nodes.is_empty() and result.outputs.is_empty()
@@ -40,7 +40,7 @@ pub fn Graph.add_input(edit self, name: Str) -> Input {
   claim every track: Size { @has(result.video(track)) and @has(result.audio(track)) }
 
   @input_names.push(name)
-  Input { index: @input_names.size - 1 }
+  Input { index: @input_names.size - 1, fingerprint: file_fingerprint(name) }
 }
 
 // Adds a filter that reads these streams, one for each of its inputs, and returns its outputs.
@@ -62,7 +62,7 @@ pub fn Graph.connect(edit self, filter: Filter, inputs: [Stream]) -> List<Stream
 
   if not inputs.all(stream => @has(stream)) { fail :unknown_stream }
   @nodes.push(Node(filter, inputs))
-  outputs_of(filter, @nodes.size - 1)
+  @nodes[@nodes.size - 1].streams(@nodes.size - 1)
 }
 
 // The same as `connect`, for a filter that has exactly one output.
@@ -82,11 +82,12 @@ pub fn Graph.apply(edit self, filter: Filter, inputs: [Stream]) -> Stream fails 
 // graph's text.
 pub fn Graph.add_output(edit self, name: Str, stream: Stream) fails ConnectError {
   claim succeeds == (old self).has(stream)
-  claim @outputs == if succeeds { old @outputs + [Output { name, stream }] } else { old @outputs }
+  claim @outputs
+    == if succeeds { old @outputs + [Output { name, stream: stream.id() }] } else { old @outputs }
   claim @input_names == old @input_names and @nodes == old @nodes
 
   if not @has(stream) { fail :unknown_stream }
-  @outputs.push(Output { name, stream })
+  @outputs.push(Output { name, stream: stream.id() })
 }
 
 // Returns the graph's text and mappings. The graph can be added to afterward, and built again.
@@ -119,7 +120,7 @@ pub fn Graph.build(self) -> Built {
 
   // A track that goes out unfiltered stays out of the graph, so that FFmpeg can copy it without
   // encoding it again.
-  var exits = List<Stream>(), outputs = List<OutputMapping>()
+  var exits = List<StreamId>(), outputs = List<OutputMapping>()
   for done, output in @outputs {
     invariant exits == exit_streams(@outputs[..done])
     invariant every label: List<u8> { maps_of(outputs, label) == exits_named(label, exits.size) }
@@ -144,15 +145,15 @@ pub fn Graph.build(self) -> Built {
 fn Graph.input_mappings(self) -> List<InputMapping> {
   claim result.map(input => input.name) == @input_names and @lists_tracks(result)
 
-  var used = Set<Stream>()
+  var used = Set<StreamId>()
   for node in @nodes { used.extend(node.inputs) }
   for output in @outputs { used.add(output.stream) }
 
   var inputs = @input_names.map(name => InputMapping { name, tracks: [] })
-  prove every stream: Stream { used.has(stream) == @uses(stream) }
+  prove every stream: StreamId { used.has(stream) == @uses(stream) }
   for stream in used {
     invariant inputs.map(input => input.name) == @input_names and are_specified(inputs)
-    invariant every other: Stream {
+    invariant every other: StreamId {
       listings(inputs, other)
         == Int(other.source is :track(_, _) and used.has(other) and not _rest.has(other))
     }
@@ -169,9 +170,16 @@ fn Graph.input_mappings(self) -> List<InputMapping> {
   inputs
 }
 
-fn Graph.has(self, stream: Stream) -> Bool { has_stream(@input_names.size, @nodes, stream) }
+// Whether the graph has a stream in that place, which is made in the same way.
+fn Graph.has(self, stream: Stream) -> Bool {
+  if not has_stream(@input_names.size, @nodes, stream.id()) { return false }
+  stream.fingerprint == match stream.source {
+    :track(input, _) => file_fingerprint(@input_names[input])
+    :pad(node, _) => @nodes[node].fingerprint
+  }
+}
 
-fn has_stream(input_count: Size, nodes: [Node], stream: Stream) -> Bool {
+fn has_stream(input_count: Size, nodes: [Node], stream: StreamId) -> Bool {
   match stream.source {
     :track(input, _) => input < input_count
     :pad(node, pad) => node < nodes.size and nodes[node].filter.outputs.get(pad) == stream.kind
@@ -190,15 +198,15 @@ spec fn adds_node(before: Graph, after: Graph, filter: Filter, inputs: [Stream])
     and after.nodes.size == before.nodes.size + 1
     and before.nodes.is_prefix_of(after.nodes)
     and after.nodes[before.nodes.size].filter == filter
-    and after.nodes[before.nodes.size].inputs == inputs
+    and after.nodes[before.nodes.size].inputs == inputs.map(stream => stream.id())
 }
 
-spec fn Graph.uses(self, stream: Stream) -> Bool {
+spec fn Graph.uses(self, stream: StreamId) -> Bool {
   @nodes.any(node => node.inputs.has(stream)) or @outputs.any(output => output.stream == stream)
 }
 
 spec fn Graph.lists_tracks(self, inputs: [InputMapping]) -> Bool {
-  are_specified(inputs) and every stream: Stream {
+  are_specified(inputs) and every stream: StreamId {
     listings(inputs, stream) == Int(stream.source is :track(_, _) and @uses(stream))
   }
 }
@@ -211,19 +219,19 @@ spec fn are_specified(inputs: [InputMapping]) -> Bool {
   }
 }
 
-spec fn listings(inputs: [InputMapping], stream: Stream) -> Int {
+spec fn listings(inputs: [InputMapping], stream: StreamId) -> Int {
   :track(input, number) = stream.source else return 0
   mapping = inputs.get(input) else return 0
   mapping.tracks.count(track => track.kind == stream.kind and track.number == number)
 }
 
 // The streams of the outputs that come from filters, and so leave through the text.
-spec fn exit_streams(outputs: [Output]) -> List<Stream> {
+spec fn exit_streams(outputs: [Output]) -> List<StreamId> {
   outputs.map(output => output.stream).filter(stream => stream.source is :pad(_, _))
 }
 
 // A track is selected by its specifier, and a filter's stream by the label of the next exit.
-spec fn selects(selector: [u8], stream: Stream, earlier_exits: Int) -> Bool {
+spec fn selects(selector: [u8], stream: StreamId, earlier_exits: Int) -> Bool {
   match stream.source {
     :track(input, track) => read_specifier(selector)
       == Specifier { input, kind: stream.kind, track }

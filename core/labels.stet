@@ -3,7 +3,7 @@
 
 import ./chains { links_out }
 import ./filter { Kind }
-import ./network { Stream }
+import ./network { StreamId }
 import ./reading { Specifier, is_plain, read_specifier }
 import ./wiring { Link, Step }
 
@@ -118,7 +118,7 @@ internal spec fn is_labeling(labels: Labels, entries: [Link], exits: [Link]) -> 
     }
 }
 
-internal spec fn is_track(label: Label, stream: Stream) -> Bool {
+internal spec fn is_track(label: Label, stream: StreamId) -> Bool {
   label is :track(input, kind, track)
     and stream.source == :track(input, track)
     and stream.kind == kind

@@ -1,37 +1,63 @@
 // The parts of a network as its caller sees it, where a stream can be used any number of times.
 
+import xxh
 import ./filter { Filter, Kind }
 
-// One of a graph's input files. Use it only with the graph that it came from, or a copy of that.
-pub type Input { internal index: Size }
+// One of a graph's input files.
+pub type Input { internal index: Size, internal fingerprint: Fingerprint }
 
-// A stream that can be connected. Use it only with the graph that it came from, or a copy of that.
-pub type Stream { pub readonly kind: Kind, internal source: Source }
+// A stream that can be connected, in the graph that it came from or in a later copy of that.
+pub type Stream {
+  pub readonly kind: Kind,
+  internal source: Source,
+  internal fingerprint: Fingerprint,
+}
+
+// A stream's place in one graph. Another graph may have a different stream in the same place.
+internal data StreamId { kind: Kind, source: Source }
 
 // An input's tracks are numbered separately for each kind, but a filter's pads are numbered
 // together.
 internal type Source = track(input: Size, track: Size) | pad(node: Size, pad: Size)
 
+// A hash of a file's name, or of a filter and all that leads into it. By this a graph tells its own
+// streams from another's. An id for the whole graph wouldn't do, since a copy would get it too.
+internal type Fingerprint = distinct u64
+
+internal fn file_fingerprint(name: Str) -> Fingerprint { Fingerprint(xxh.xxh64(name)) }
+
+fn filter_fingerprint(filter: Filter, inputs: [Stream]) -> Fingerprint {
+  // A filter's notation has no NUL, so the parts can't run together.
+  var description = filter.notation()
+  for stream in inputs {
+    description.add("\0{stream.kind} {stream.source} {u64(stream.fingerprint)}")
+  }
+
+  Fingerprint(xxh.xxh64(description))
+}
+
 // Returns one of the input's picture streams, counting from 0.
 pub fn Input.video(self, track: Size = 0) -> Stream {
   claim result.kind == :video and result.source == :track(@index, track)
 
-  Stream { kind: :video, source: :track(@index, track) }
+  Stream { kind: :video, source: :track(@index, track), fingerprint: @fingerprint }
 }
 
 // Returns one of the input's sound streams, counting from 0.
 pub fn Input.audio(self, track: Size = 0) -> Stream {
   claim result.kind == :audio and result.source == :track(@index, track)
 
-  Stream { kind: :audio, source: :track(@index, track) }
+  Stream { kind: :audio, source: :track(@index, track), fingerprint: @fingerprint }
 }
 
-internal fn Stream.of_pad(kind: Kind, node: Size, pad: Size) -> Stream {
-  Stream { kind, source: :pad(node, pad) }
-}
+internal fn Stream.id(self) -> StreamId { StreamId { kind: @kind, source: @source } }
 
 // One use of a filter, with the streams that it reads.
-internal type Node { pub readonly filter: Filter, pub readonly inputs: List<Stream> }
+internal type Node {
+  pub readonly filter: Filter,
+  pub readonly inputs: List<StreamId>,
+  pub readonly fingerprint: Fingerprint,
+}
   // Every input has a stream, and it's of the kind that the filter declared.
   claim @inputs.size == @filter.inputs.size
   claim every pad, stream in @inputs { stream.kind == @filter.inputs[pad] }
@@ -64,12 +90,19 @@ internal fn Node.new(filter: Filter, inputs: [Stream]) -> Node fails ConnectErro
     if stream.kind != filter.inputs[pad] { fail :wrong_kind(filter.name, pad, filter.inputs[pad]) }
   }
 
-  Node { filter, inputs: copy inputs }
+  fingerprint = filter_fingerprint(filter, inputs)
+  Node { filter, inputs: inputs.map(stream => stream.id()), fingerprint }
+}
+
+// Returns the node's outputs as its caller gets them, given its position among the graph's nodes.
+internal fn Node.streams(self, at: Size) -> List<Stream> {
+  outputs_of(@filter, at)
+    .map(id => Stream { kind: id.kind, source: id.source, fingerprint: @fingerprint })
 }
 
 // Returns the streams that the filter writes, given its position among the graph's nodes.
-internal fn outputs_of(filter: Filter, node: Size) -> List<Stream> {
-  claim every stream: Stream {
+internal fn outputs_of(filter: Filter, node: Size) -> List<StreamId> {
+  claim every stream: StreamId {
     result.count_of(stream) == Int(is_output(stream, filter, node))
   }
 
@@ -77,9 +110,12 @@ internal fn outputs_of(filter: Filter, node: Size) -> List<Stream> {
     stream.kind == filter.outputs[pad] and stream.source == :pad(node, pad)
   }
 
-  List.filled_by(filter.outputs.size, pad => Stream.of_pad(filter.outputs[pad], node, pad))
+  List.filled_by(filter.outputs.size, pad => StreamId {
+    kind: filter.outputs[pad],
+    source: :pad(node, pad),
+  })
 }
 
-internal spec fn is_output(stream: Stream, filter: Filter, node: Int) -> Bool {
+internal spec fn is_output(stream: StreamId, filter: Filter, node: Int) -> Bool {
   stream.source is :pad(writer, pad) and writer == node and filter.outputs.get(pad) == stream.kind
 }

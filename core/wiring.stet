@@ -2,11 +2,11 @@
 // links, by adding a splitter where a stream has several readers, and a sink where it has none.
 
 import ./filter { Filter, Kind }
-import ./network { Node, Stream, is_output, outputs_of }
+import ./network { Node, StreamId, is_output, outputs_of }
 import ./reading { ParsedFilter, Setting }
 
 // A stream's readers get the branches from 1 up. Branch 0 leads to its splitter or sink, if any.
-internal data Link { stream: Stream, branch: Size }
+internal data Link { stream: StreamId, branch: Size }
 
 // One of the caller's filters, a splitter or a sink, with a link for each of its pads.
 internal data Step { filter: Filter, inputs: List<Link>, outputs: List<Link> }
@@ -16,9 +16,9 @@ internal data Step { filter: Filter, inputs: List<Link>, outputs: List<Link> }
 internal data Wiring { entries: List<Link>, steps: List<Step>, exits: List<Link> }
 
 // How many times each stream is read.
-type Readers = Map<Stream, Size>
+type Readers = Map<StreamId, Size>
 
-internal fn wire(nodes: [Node], outputs: [Stream]) -> Wiring {
+internal fn wire(nodes: [Node], outputs: [StreamId]) -> Wiring {
   proved require every node in nodes {
     every stream in node.inputs { has_source(nodes, stream) }
   }
@@ -40,7 +40,7 @@ internal fn wire(nodes: [Node], outputs: [Stream]) -> Wiring {
       inputs.sum(links => links.count_of(link)) == Int(is_branch(readers, link))
     }
 
-    invariant every stream: Stream {
+    invariant every stream: StreamId {
       if readers.has(stream) { has_source(nodes, stream) and is_read_by(nodes, stream) }
     }
 
@@ -53,7 +53,7 @@ internal fn wire(nodes: [Node], outputs: [Stream]) -> Wiring {
   tracks = readers.keys().filter(stream => stream.source is :track(_, _))
   entries = first_links(tracks, readers)
   add_adapters(edit steps, tracks, readers)
-  prove every stream: Stream {
+  prove every stream: StreamId {
     tracks.count_of(stream) == Int(is_placed(nodes, 0, readers, stream))
   }
 
@@ -88,13 +88,13 @@ internal fn wire(nodes: [Node], outputs: [Stream]) -> Wiring {
 }
 
 // Counts one more reader for each stream, and returns the links that are theirs.
-fn new_branches(edit readers: Readers, streams: [Stream]) -> List<Link> {
+fn new_branches(edit readers: Readers, streams: [StreamId]) -> List<Link> {
   claim carries(result, streams) and every link in result { link.branch > 0 }
   claim every link: Link {
     Int(is_branch(old readers, link)) + result.count_of(link) == Int(is_branch(readers, link))
   }
 
-  claim every stream: Stream {
+  claim every stream: StreamId {
     if readers.has(stream) { (old readers).has(stream) or streams.has(stream) }
   }
 
@@ -108,10 +108,10 @@ fn new_branches(edit readers: Readers, streams: [Stream]) -> List<Link> {
   links
 }
 
-fn reader_count(readers: Readers, stream: Stream) -> Size { readers.get(stream) else 0 }
+fn reader_count(readers: Readers, stream: StreamId) -> Size { readers.get(stream) else 0 }
 
 // Returns the links that these streams' sources write to.
-fn first_links(streams: [Stream], readers: Readers) -> List<Link> {
+fn first_links(streams: [StreamId], readers: Readers) -> List<Link> {
   claim carries(result, streams)
   claim every link: Link {
     result.count_of(link)
@@ -122,12 +122,12 @@ fn first_links(streams: [Stream], readers: Readers) -> List<Link> {
 }
 
 // A lone reader is fed directly.
-fn first_link(stream: Stream, readers: Readers) -> Link {
+fn first_link(stream: StreamId, readers: Readers) -> Link {
   Link { stream, branch: if reader_count(readers, stream) == 1 { 1 } else { 0 } }
 }
 
 // Adds a splitter or a sink for each of the streams that doesn't have exactly one reader.
-fn add_adapters(edit steps: List<Step>, streams: [Stream], readers: Readers) {
+fn add_adapters(edit steps: List<Step>, streams: [StreamId], readers: Readers) {
   claim adapted(old steps, steps, streams, readers)
 
   for at, stream in streams {
@@ -138,7 +138,7 @@ fn add_adapters(edit steps: List<Step>, streams: [Stream], readers: Readers) {
   }
 }
 
-fn adapter(stream: Stream, count: Size) -> Step {
+fn adapter(stream: StreamId, count: Size) -> Step {
   claim fits(result) and is_adapter(result) and result.inputs == [Link { stream, branch: 0 }]
   claim every link: Link {
     result.outputs.count_of(link) == Int(link.stream == stream and 1 <= link.branch <= count)
@@ -153,7 +153,7 @@ fn adapter(stream: Stream, count: Size) -> Step {
 
 // The claims on `wire` are written in these terms.
 
-spec fn has_source(nodes: [Node], stream: Stream) -> Bool {
+spec fn has_source(nodes: [Node], stream: StreamId) -> Bool {
   stream.source is not :pad(node, _)
     or (node < nodes.size and is_output(stream, nodes[node].filter, node))
 }
@@ -174,13 +174,13 @@ internal spec fn Wiring.is_sound(self) -> Bool {
 // Apart from splitters and sinks, there's exactly one step for each of the caller's filters, which
 // reads and writes its streams in their order. The exits carry the outputs' streams, in their
 // order. No track comes in that the caller didn't use.
-internal spec fn Wiring.implements(self, nodes: [Node], outputs: [Stream]) -> Bool {
+internal spec fn Wiring.implements(self, nodes: [Node], outputs: [StreamId]) -> Bool {
   stand_for(callers_steps(@steps), nodes)
     and carries(@exits, outputs)
     and every link in @entries { is_read_by(nodes, link.stream) or outputs.has(link.stream) }
 }
 
-spec fn is_read_by(nodes: [Node], stream: Stream) -> Bool {
+spec fn is_read_by(nodes: [Node], stream: StreamId) -> Bool {
   nodes.any(node => node.inputs.has(stream))
 }
 
@@ -239,7 +239,7 @@ spec fn adapter_for(kind: Kind, count: Int) -> ParsedFilter {
   }
 }
 
-spec fn carries(links: [Link], streams: [Stream]) -> Bool {
+spec fn carries(links: [Link], streams: [StreamId]) -> Bool {
   links.size == streams.size and every at, link in links { link.stream == streams[at] }
 }
 
@@ -254,14 +254,14 @@ spec fn is_trunk(readers: Readers, link: Link) -> Bool {
 }
 
 // Whether the stream's source is wired, once the tracks and the first `done` nodes are.
-spec fn is_placed(nodes: [Node], done: Int, readers: Readers, stream: Stream) -> Bool {
+spec fn is_placed(nodes: [Node], done: Int, readers: Readers, stream: StreamId) -> Bool {
   match stream.source {
     :track(_, _) => readers.has(stream)
     :pad(node, _) => node < done and has_source(nodes, stream)
   }
 }
 
-spec fn adapted(before: [Step], after: [Step], streams: [Stream], readers: Readers) -> Bool {
+spec fn adapted(before: [Step], after: [Step], streams: [StreamId], readers: Readers) -> Bool {
   before.is_prefix_of(after)
     and (every at in before.size..after.size { fits(after[at]) })
     and callers_steps(after) == callers_steps(before)
