@@ -3,6 +3,10 @@
 ## Open questions
 - SPEC.md doesn't name the notation. This package writes FFmpeg's, which `-filter_complex` takes. No FFmpeg was at hand, so the notation's rules come from knowledge of its parser, and no text has been run through the real tool.
 - "Each layer of escaping" is taken to mean the notation's own two: an option's value, and the graph around it. Should the package quote for a shell too? Today that's left to the caller.
+- Should an input's name always mean a file? Today it's passed to `-i` unchecked, so URLs work, but FFmpeg would misread a file called `12:30.mp4`, and a name with a NUL can't be passed at all. The alternative is to write `file:` before it, and have another call for URLs.
+- Should a graph whose text has no output be refused? Today one that only measures builds as `[0:a:0]volumedetect,anullsink`, which FFmpeg 7 is believed to reject. And with no `add_output` at all, the arguments have no `-map`, so FFmpeg chooses streams itself.
+- Should filters that lead to no output be dropped? Today they stay, since they may measure or log. But so does an unused source with no end, as in `sine,anullsink`, which may keep FFmpeg working for nothing.
+- Should the package know FFmpeg's filters? Today it trusts each declaration. An `hstack` that's declared with three inputs but no `inputs=3` builds, and only FFmpeg would refuse it. And setting `w`, then `width`, then `w` again writes `w=3:width=2`, where the last setting loses.
 
 ## Rules that must always hold
 1. Every internal label is produced once and consumed once, however often I use a stream, and even if I never use it.

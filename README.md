@@ -54,6 +54,8 @@ A call fails with a `BadFilterName`, an `OptionError` or a `ConnectError`, and t
 ## What's up to you
 - **Declare each filter truthfully.** The package has no list of FFmpeg's filters. If an option sets the number of pads, as `inputs` does for `amix`, set it to match your declaration.
 - **A filter may give its own meaning to the value that it receives.** For instance, `drawtext` expands `%` and `\` unless `expansion` is `none`.
+- **Set an option by just one of its names.** The package doesn't know that `w` and `width` are one option, so it writes both, and FFmpeg keeps the one that's later in the text.
+- **An input's name is passed to `-i` as it stands.** FFmpeg takes `12:30.mp4` or `concat:a|b` for a URL, and `-` for standard input. Put `file:` before a path that you didn't choose.
 - **Use a stream with its own graph,** or with a copy that was made after the stream was. Any other graph refuses it, unless it has the same stream in the same position, made by the same filters from files with the same names.
 - **The text and the arguments aren't quoted for a shell.** Pass them to FFmpeg directly, or quote each with `shlex.quote`, as the demo does.
 
