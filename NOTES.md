@@ -1,12 +1,9 @@
 # Notes
 
 ## Open questions
-- SPEC.md doesn't name the notation. This package writes FFmpeg's, which `-filter_complex` takes. No FFmpeg was at hand, so the notation's rules come from knowledge of its parser, and no text has been run through the real tool.
-- "Each layer of escaping" is taken to mean the notation's own two: an option's value, and the graph around it. Should the package quote for a shell too? Today that's left to the caller.
-- Should an input's name always mean a file? Today it's passed to `-i` unchecked, so URLs work, but FFmpeg would misread a file called `12:30.mp4`, and a name with a NUL can't be passed at all. The alternative is to write `file:` before it, and have another call for URLs.
-- Should a graph whose text has no output be refused? Today one that only measures builds as `[0:a:0]volumedetect,anullsink`, which FFmpeg 7 is believed to reject. And with no `add_output` at all, the arguments have no `-map`, so FFmpeg chooses streams itself.
-- Should filters that lead to no output be dropped? Today they stay, since they may measure or log. But so does an unused source with no end, as in `sine,anullsink`, which may keep FFmpeg working for nothing.
-- Should the package know FFmpeg's filters? Today it trusts each declaration. An `hstack` that's declared with three inputs but no `inputs=3` builds, and only FFmpeg would refuse it. And setting `w`, then `width`, then `w` again writes `w=3:width=2`, where the last setting loses.
+- Is it all right that `Built` has two more fields? The result has to list the files, and old programs have to compile, but Stet refuses a pattern that leaves out a field. So one that says `Built { text, inputs, outputs } = built` needs a `..`, and a whole `Built` that's printed or encoded shows the new fields. Every other record and error is as it was. The alternative is a second `build` call with a result of its own, but then the first one's arguments would silently leave out options and files.
+- Is a `copy` that's overridden all right? "Never written with `copy`" is taken to mean the codec that counts, which is the last. So a filter's stream with `c=copy` and then `c=libx264` is accepted, and both are written.
+- Should `vcodec=copy` and `acodec=copy` be refused for a filter's stream too? Today only `c` and `codec` are looked at, so that mistake is left for FFmpeg to find.
 
 ## Rules that must always hold
 1. Every internal label is produced once and consumed once, however often I use a stream, and even if I never use it.
@@ -14,11 +11,15 @@
 3. A sound stream is never connected to a picture input, nor a picture stream to a sound input.
 4. An option's value reaches its filter unchanged, whatever separators, quotes or spaces it has.
 5. Nothing that I put in a name or a value can add a filter, an option or a connection.
+6. Every command option lands on just the input, file or stream that I gave it to, with its value unchanged, and nothing in a name or a value can add an option, a file or a stream.
+7. Each output file gets exactly my streams, in my order.
+8. A stream that comes from a filter is never written with `copy` as its `c` or `codec`.
 
 ## Other rules
 - A file's track is split like any other stream if filters read it more than once. An unused track needs no sink.
 - A track that's an output as it stands is mapped directly, and not through the graph, so FFmpeg can copy it.
 - A filter whose outputs are all unused stays in the graph, with sinks, since it may be there to measure or log.
+- A graph with no output still builds.
 - A graph with no filters has an empty text, and its arguments leave out `-filter_complex`.
 - Each `add_input` is a new file and each `add_output` a new output, even if the name has been used.
 - A filter's name has letters, digits and `_`, and may end in `@id`. An option's key may have `-` and `.` too, but not `/`, with which FFmpeg would read the value from a file.
@@ -26,3 +27,11 @@
 - Every option has a key. Setting one again replaces its value, and keeps its place.
 - A value with a NUL character is refused, since no escape can carry one.
 - A flag is written as 1 or 0, and a duration as exact decimal seconds with no unit.
+- A command option is written as `-key`, and then any value as one argument, spelled like a filter's and never escaped. Order and repeated keys are kept.
+- A command option's key follows the rule for a filter's, and starts with a letter or a digit. These are refused, since they change connections: `i`, `map`, `vn`, `an`, `vf`, `af`, `filter`, `filter_script`, `lavfi`, `filter_complex` and `filter_complex_script`.
+- An input's options go just before its `-i`. The same name with different options is a different file, when telling another graph's stream from mine. Options are compared as they're written, so their order counts, and the integer 10 is the same as the text `10`.
+- Each stream of an output file is the graph's next output, and is named after its file. One stream may go to several files, or twice to one.
+- The arguments are the inputs, the text if any, each output file in declared order, and last the `-map`s of outputs that belong to no file. A file is its options, then each stream's `-map` and options, then its name.
+- A stream's key gets `:v:N` or `:a:N` added, where N counts that file's streams of that kind from 0. For `metadata` it's `:s:v:N` or `:s:a:N`.
+- An output file is refused if it has no streams, or another graph's stream, or if its name is empty, has a NUL, starts with `-` or is exactly an earlier output file's. The name `-` alone is always allowed. The names of inputs and of other outputs don't count.
+- An output file is refused if a stream from a filter would be copied: its last `c` or `codec`, or if it has neither then its file's last, has the value `copy`. One with no value still counts as the last.
