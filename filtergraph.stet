@@ -5,6 +5,7 @@ pub module
 must only panic explicitly
 
 import ./core/built
+import ./core/command_options
 import ./core/filter
 import ./core/graph
 import ./core/network
@@ -13,6 +14,7 @@ import ./core/options
 pub type Kind = filter.Kind
 pub type Filter = filter.Filter
 pub type Value = options.Value
+pub type CommandOption = command_options.CommandOption
 
 pub type Graph = graph.Graph
 pub type Input = network.Input
@@ -25,4 +27,5 @@ pub type OutputMapping = built.OutputMapping
 
 pub type BadFilterName = filter.BadFilterName
 pub type OptionError = options.OptionError
+pub type CommandOptionError = command_options.CommandOptionError
 pub type ConnectError = network.ConnectError

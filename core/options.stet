@@ -6,7 +6,7 @@ import ./reading { Setting, ends_token, is_key_byte, key_size, read_settings, re
 pub type Value = text(Text) | int(Int) | float(F64) | flag(Bool) | duration(Duration)
 
 // Returns the value as its filter should receive it, with no escaping.
-fn Value.spelling(self) -> Text {
+internal fn Value.spelling(self) -> Text {
   match self {
     :text(text) => text
     :int(number) => "{number}"
@@ -62,7 +62,7 @@ pub fn Option.new(key: Str, value: Value) -> Option fails OptionError {
 
 // FFmpeg has no way to escape a key. It does allow a slash, but that would make it replace the
 // value with the contents of a file.
-fn is_key(key: Str) -> Bool {
+internal fn is_key(key: Str) -> Bool {
   claim result == (key.size > 0 and every byte in key.bytes { is_key_byte(byte) and byte != '/' })
 
   not key.is_empty()

@@ -1,0 +1,42 @@
+// The options of an input, an output file or one of its streams. Unlike a filter's, these are
+// arguments of their own, and so they're never escaped.
+
+import ./options { Value, is_key }
+
+// This is `data`, so that a result that holds one can still be printed, compared and encoded.
+pub data CommandOption { key: Text, value: Text? }
+  where is_command_key(key) and not is_reserved(key) and not has_nul(value)
+
+pub type CommandOptionError = bad_key(Text) | reserved_key(Text) | nul_in_value(Text)
+
+CommandOptionError is Shown {
+  fn text(self) -> Text {
+    match self {
+      :bad_key(key) =>
+        "a key starts with a letter or a digit, and may have _, - and . too, so it can't be '{key}'"
+      :reserved_key(key) => "the option {key} would change connections, which the graph makes"
+      :nul_in_value(key) => "the option {key} has a NUL character, which no argument can hold"
+    }
+  }
+}
+
+// Returns the option that's written as `-key value`, or with no value as `-key`.
+pub fn CommandOption.new(key: Str, value: Value? = none) -> CommandOption fails CommandOptionError {
+  if not is_command_key(key) { fail :bad_key(key) }
+  if is_reserved(key) { fail :reserved_key(key) }
+  spelling = value.map(given => given.spelling())
+  if has_nul(spelling) { fail :nul_in_value(key) }
+  CommandOption { key, value: spelling }
+}
+
+// A key has no colon, so it can't pick a stream by itself.
+fn is_command_key(key: Str) -> Bool { is_key(key) and (key[0].is_letter() or key[0].is_digit()) }
+
+table is_reserved(key: Str) -> Bool {
+  "i" or "map" or "vn" or "an"                => true
+  "vf" or "af" or "filter" or "filter_script" => true
+  "lavfi" or "filter_complex" or "filter_complex_script" => true
+  else                                        => false
+}
+
+fn has_nul(value: Text?) -> Bool { value is some(text) and text.has(0) }
