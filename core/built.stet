@@ -1,5 +1,6 @@
 // What a graph is built into: its text, and the mappings that tie it to files.
 
+import ./command_options { CommandOption }
 import ./filter { Kind }
 
 pub data Built {
@@ -9,6 +10,9 @@ pub data Built {
   inputs: List<InputMapping>,
   // One for each call of `add_output`, in order.
   outputs: List<OutputMapping>,
+  // Each input's options, in order. It's empty if no input has any, so that the result then equals
+  // one that a caller wrote without it. A field in InputMapping would break a caller's pattern.
+  input_options: List<List<CommandOption>> = [],
 }
 
 // The text refers to a file by its position, so pass the files to FFmpeg in this order. The tracks
@@ -38,10 +42,21 @@ pub fn Built.arguments(self) -> List<Text> {
   claim result.size == outputs_at + 2 * @outputs.size
 
   var arguments = List<Text>()
-  for input in @inputs { arguments.append(["-i", input.name]) }
+  for at, input in @inputs {
+    if @input_options.get(at) is some(options) { add_options(edit arguments, options) }
+    arguments.append(["-i", input.name])
+  }
+
   if not @text.is_empty() { arguments.append(["-filter_complex", @text]) }
   for output in @outputs { arguments.append(["-map", output.selector]) }
   arguments
+}
+
+fn add_options(edit arguments: List<Text>, options: [CommandOption]) {
+  for option in options {
+    arguments.push("-{option.key}")
+    if option.value is some(value) { arguments.push(value) }
+  }
 }
 
 spec fn has_pair(arguments: [Text], at: Int, flag: Str, value: Str) -> Bool {

@@ -1,21 +1,22 @@
 // A network of filters, as its caller puts it together.
 
 import ./built { Built, InputMapping, OutputMapping, Track }
+import ./command_options { CommandOption }
 import ./filter { Filter }
 import ./labels { Label, track_specifier }
-import ./network { ConnectError, Input, Node, Stream, StreamId, file_fingerprint }
+import ./network { ConnectError, Fingerprint, Input, Node, Stream, StreamId, file_fingerprint }
 import ./notation { exits_named, spells, uses_once }
 import ./reading { Specifier, read_specifier }
 import ./wiring { Wiring }
 
 // A filter can only be given streams that exist already, and gets all its inputs at once. So a
 // graph never has a cycle or an unconnected input.
-pub type Graph { input_names: List<Text>, nodes: List<Node>, outputs: List<Output> }
+pub type Graph { inputs: List<InputFile>, nodes: List<Node>, outputs: List<Output> }
   // Every stream that's used has a source in this graph, which writes that kind of stream.
   claim every node in @nodes {
-    every stream in node.inputs { has_stream(@input_names.size, @nodes, stream) }
+    every stream in node.inputs { has_stream(@inputs.size, @nodes, stream) }
   }
-  claim every output in @outputs { has_stream(@input_names.size, @nodes, output.stream) }
+  claim every output in @outputs { has_stream(@inputs.size, @nodes, output.stream) }
 
   // A stream that the graph has can still be used after any call.
   claim every pub method {
@@ -24,23 +25,27 @@ pub type Graph { input_names: List<Text>, nodes: List<Node>, outputs: List<Outpu
     }
   }
 
+data InputFile { name: Text, options: List<CommandOption>, fingerprint: Fingerprint }
 data Output { name: Text, stream: StreamId }
 
 pub fn Graph.new() -> Graph {
-  claim result.input_names.is_empty() and result.nodes.is_empty() and result.outputs.is_empty()
+  claim result.inputs.is_empty() and result.nodes.is_empty() and result.outputs.is_empty()
 
-  Graph { input_names: [], nodes: [], outputs: [] }
+  Graph { inputs: [], nodes: [], outputs: [] }
 }
 
 // Declares the next input file. The name is usually its path, and never appears in the graph's
 // text.
-pub fn Graph.add_input(edit self, name: Str) -> Input {
-  claim @input_names == old @input_names + [name] and result.index == old @input_names.size
+pub fn Graph.add_input(edit self, name: Str, options: [CommandOption] = []) -> Input {
+  claim result.index == old @inputs.size and @inputs.size == result.index + 1
+  claim (old @inputs).is_prefix_of(@inputs)
+  claim @inputs[result.index].name == name and @inputs[result.index].options == options
   claim @nodes == old @nodes and @outputs == old @outputs
   claim every track: Size { @has(result.video(track)) and @has(result.audio(track)) }
 
-  @input_names.push(name)
-  Input { index: @input_names.size - 1, fingerprint: file_fingerprint(name) }
+  fingerprint = file_fingerprint(name, options)
+  @inputs.push(InputFile { name, options: copy options, fingerprint })
+  Input { index: @inputs.size - 1, fingerprint }
 }
 
 // Adds a filter that reads these streams, one for each of its inputs, and returns its outputs.
@@ -84,7 +89,7 @@ pub fn Graph.add_output(edit self, name: Str, stream: Stream) fails ConnectError
   claim succeeds == (old self).has(stream)
   claim @outputs
     == if succeeds { old @outputs + [Output { name, stream: stream.id() }] } else { old @outputs }
-  claim @input_names == old @input_names and @nodes == old @nodes
+  claim @inputs == old @inputs and @nodes == old @nodes
 
   if not @has(stream) { fail :unknown_stream }
   @outputs.push(Output { name, stream: stream.id() })
@@ -93,7 +98,7 @@ pub fn Graph.add_output(edit self, name: Str, stream: Stream) fails ConnectError
 // Returns the graph's text and mappings. The graph can be added to afterward, and built again.
 pub fn Graph.build(self) -> Built {
   // Inputs and outputs keep their declared order.
-  claim result.inputs.map(input => input.name) == @input_names
+  claim result.inputs.map(input => input.name) == @input_names()
   claim result.outputs.size == @outputs.size and every at, output in @outputs {
     result.outputs[at].name == output.name and result.outputs[at].kind == output.stream.kind
   }
@@ -139,20 +144,30 @@ pub fn Graph.build(self) -> Built {
     outputs.push(OutputMapping { name: output.name, kind: output.stream.kind, selector })
   }
 
-  Built { text: notation.write(wiring.wire(@nodes, exits)), inputs: @input_mappings(), outputs }
+  Built {
+    text: notation.write(wiring.wire(@nodes, exits)),
+    inputs: @input_mappings(),
+    outputs,
+    input_options: @input_options(),
+  }
+}
+
+fn Graph.input_options(self) -> List<List<CommandOption>> {
+  if @inputs.all(input => input.options.is_empty()) { return [] }
+  @inputs.map(input => input.options)
 }
 
 fn Graph.input_mappings(self) -> List<InputMapping> {
-  claim result.map(input => input.name) == @input_names and @lists_tracks(result)
+  claim result.map(input => input.name) == @input_names() and @lists_tracks(result)
 
   var used = Set<StreamId>()
   for node in @nodes { used.extend(node.inputs) }
   for output in @outputs { used.add(output.stream) }
 
-  var inputs = @input_names.map(name => InputMapping { name, tracks: [] })
+  var inputs = @inputs.map(input => InputMapping { name: input.name, tracks: [] })
   prove every stream: StreamId { used.has(stream) == @uses(stream) }
   for stream in used {
-    invariant inputs.map(input => input.name) == @input_names and are_specified(inputs)
+    invariant inputs.map(input => input.name) == @input_names() and are_specified(inputs)
     invariant every other: StreamId {
       listings(inputs, other)
         == Int(other.source is :track(_, _) and used.has(other) and not _rest.has(other))
@@ -172,9 +187,9 @@ fn Graph.input_mappings(self) -> List<InputMapping> {
 
 // Whether the graph has a stream in that place, which is made in the same way.
 fn Graph.has(self, stream: Stream) -> Bool {
-  if not has_stream(@input_names.size, @nodes, stream.id()) { return false }
+  if not has_stream(@inputs.size, @nodes, stream.id()) { return false }
   stream.fingerprint == match stream.source {
-    :track(input, _) => file_fingerprint(@input_names[input])
+    :track(input, _) => @inputs[input].fingerprint
     :pad(node, _) => @nodes[node].fingerprint
   }
 }
@@ -186,6 +201,8 @@ fn has_stream(input_count: Size, nodes: [Node], stream: StreamId) -> Bool {
   }
 }
 
+spec fn Graph.input_names(self) -> List<Text> { @inputs.map(input => input.name) }
+
 spec fn Graph.can_connect(self, filter: Filter, inputs: [Stream]) -> Bool {
   inputs.size == filter.inputs.size
     and every pad, stream in inputs { stream.kind == filter.inputs[pad] and @has(stream) }
@@ -193,7 +210,7 @@ spec fn Graph.can_connect(self, filter: Filter, inputs: [Stream]) -> Bool {
 
 // The graph has one more node, at its end, and is otherwise as it was.
 spec fn adds_node(before: Graph, after: Graph, filter: Filter, inputs: [Stream]) -> Bool {
-  after.input_names == before.input_names
+  after.inputs == before.inputs
     and after.outputs == before.outputs
     and after.nodes.size == before.nodes.size + 1
     and before.nodes.is_prefix_of(after.nodes)

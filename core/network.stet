@@ -1,6 +1,7 @@
 // The parts of a network as its caller sees it, where a stream can be used any number of times.
 
 import xxh
+import ./command_options { CommandOption }
 import ./filter { Filter, Kind }
 
 // One of a graph's input files.
@@ -20,11 +21,23 @@ internal data StreamId { kind: Kind, source: Source }
 // together.
 internal type Source = track(input: Size, track: Size) | pad(node: Size, pad: Size)
 
-// A hash of a file's name, or of a filter and all that leads into it. By this a graph tells its own
-// streams from another's. An id for the whole graph wouldn't do, since a copy would get it too.
+// A hash of a file's name and options, or of a filter and all that leads into it. By this a graph
+// tells its own streams from another's. An id for the whole graph wouldn't do, since a copy would
+// get it too.
 internal type Fingerprint = distinct u64
 
-internal fn file_fingerprint(name: Str) -> Fingerprint { Fingerprint(xxh.xxh64(name)) }
+internal fn file_fingerprint(name: Str, options: [CommandOption] = []) -> Fingerprint {
+  // An option has no NUL, and its key is never empty. A name can hold anything, so it comes last.
+  var description = ""
+  for option in options {
+    description.add(option.key)
+    if option.value is some(value) { description.add("={value}") }
+    description.add("\0")
+  }
+
+  description.add("\0{name}")
+  Fingerprint(xxh.xxh64(description))
+}
 
 fn filter_fingerprint(filter: Filter, inputs: [Stream]) -> Fingerprint {
   // A filter's notation has no NUL, so the parts can't run together.

@@ -1,4 +1,4 @@
-import filtergraph { Filter, Graph, InputMapping, OutputMapping, Track }
+import filtergraph { CommandOption, Filter, Graph, InputMapping, OutputMapping, Track }
 
 test "an empty graph has no arguments" {
   built = Graph().build()
@@ -94,4 +94,18 @@ test "a file's and a track's numbers are written in full" {
   expect built.text == "[12:v:10]hflip[out0]"
   expect built.outputs.map(output => output.selector) == ["[out0]", "12:a:123", "12:a:9"]
   expect built.inputs[12].tracks.map(track => track.specifier) == ["12:v:10", "12:a:9", "12:a:123"]
+}
+
+test "an input's options go just before its -i, in order, even if a key is repeated" {
+  var graph = Graph()
+  trim = CommandOption("ss", :duration(1.5s))
+  headers = CommandOption("headers", :text("A: it's [b], c"))
+  _ = graph.add_input("a.mp4", [trim, CommandOption("re"), CommandOption("ss", :int(2))])
+  _ = graph.add_input("b.mp4")
+  _ = graph.add_input("c.mp4", [headers])
+
+  built = graph.build()
+  expect built.arguments().join("|")
+    == "-ss|1.5|-re|-ss|2|-i|a.mp4|-i|b.mp4|-headers|A: it's [b], c|-i|c.mp4"
+  expect built.input_options.map(options => options.size) == [3, 0, 1]
 }

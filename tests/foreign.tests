@@ -1,6 +1,6 @@
 // A stream that's given to the wrong graph must never be taken for a different one.
 
-import filtergraph { Built, Filter, Graph, Kind, Stream }
+import filtergraph { Built, CommandOption, Filter, Graph, Kind, Stream }
 import ./reader
 
 test "another graph's track isn't taken for a different file's" {
@@ -18,6 +18,48 @@ test "a stream that was made after a copy isn't taken for one of the copy's own"
   blurred = graph.apply(Filter.video("boxblur"), [picture])
   _ = variant.apply(Filter.video("hflip"), [picture])
   expect variant.add_output("blurred", blurred) fails :unknown_stream
+}
+
+test "another graph's trim of the same file is refused" {
+  var early = Graph(), late = Graph()
+  from_early = early.add_input("talk.mp4", [CommandOption("ss", :int(10))]).video()
+  from_late = late.add_input("talk.mp4", [CommandOption("ss", :int(20))]).video()
+  expect early.add_output("picture", from_late) fails :unknown_stream
+  expect late.add_output("picture", from_early) fails :unknown_stream
+}
+
+test "two inputs are the same file only if their names and all their options are the same" {
+  a = CommandOption("a")
+  b = CommandOption("b")
+  files: List<(Text, List<CommandOption>)> = [
+    ("x", []),
+    ("x", [a]),
+    ("x", [a, a]),
+    ("x", [a, b]),
+    ("x", [b, a]),
+    ("x", [CommandOption("ab")]),
+    ("x", [CommandOption("a", :text(""))]),
+    ("x", [CommandOption("a", :text("b"))]),
+    ("y", [a]),
+    // A name isn't checked, so it can look like options.
+    ("ax", []),
+    ("a\0x", []),
+    ("a\0\0x", []),
+    ("x\0a", []),
+  ]
+
+  for ours in files {
+    for theirs in files {
+      var graph = Graph(), other = Graph()
+      _ = graph.add_input(ours.0, ours.1)
+      picture = other.add_input(theirs.0, theirs.1).video()
+      if ours == theirs {
+        expect graph.add_output("picture", picture) succeeds
+      } else {
+        expect graph.add_output("picture", picture) fails :unknown_stream
+      }
+    }
+  }
 }
 
 // There are few choices, so that two steps often differ in just one.
