@@ -10,6 +10,7 @@ import ./core/filter
 import ./core/graph
 import ./core/network
 import ./core/options
+import ./core/output_files
 
 pub type Kind = filter.Kind
 pub type Filter = filter.Filter
@@ -19,13 +20,17 @@ pub type CommandOption = command_options.CommandOption
 pub type Graph = graph.Graph
 pub type Input = network.Input
 pub type Stream = network.Stream
+pub type FileStream = output_files.FileStream
 
 pub type Built = built.Built
 pub type InputMapping = built.InputMapping
 pub type Track = built.Track
 pub type OutputMapping = built.OutputMapping
+pub type FileMapping = built.FileMapping
+pub type FileOutput = built.FileOutput
 
 pub type BadFilterName = filter.BadFilterName
 pub type OptionError = options.OptionError
 pub type CommandOptionError = command_options.CommandOptionError
 pub type ConnectError = network.ConnectError
+pub type OutputFileError = output_files.OutputFileError

@@ -1,17 +1,24 @@
 // A network of filters, as its caller puts it together.
 
-import ./built { Built, InputMapping, OutputMapping, Track }
+import ./built { Built, FileMapping, FileOutput, InputMapping, OutputMapping, Track }
 import ./command_options { CommandOption }
 import ./filter { Filter }
 import ./labels { Label, track_specifier }
 import ./network { ConnectError, Fingerprint, Input, Node, Stream, StreamId, file_fingerprint }
 import ./notation { exits_named, spells, uses_once }
+import ./output_files { FileStream, OutputFileError, is_file_name, standard_output }
 import ./reading { Specifier, read_specifier }
 import ./wiring { Wiring }
 
 // A filter can only be given streams that exist already, and gets all its inputs at once. So a
 // graph never has a cycle or an unconnected input.
-pub type Graph { inputs: List<InputFile>, nodes: List<Node>, outputs: List<Output> }
+pub type Graph {
+  inputs: List<InputFile>,
+  nodes: List<Node>,
+  outputs: List<Output>,
+  files: List<OutputFile>,
+  file_names: Set<Text>,
+}
   // Every stream that's used has a source in this graph, which writes that kind of stream.
   claim every node in @nodes {
     every stream in node.inputs { has_stream(@inputs.size, @nodes, stream) }
@@ -28,10 +35,18 @@ pub type Graph { inputs: List<InputFile>, nodes: List<Node>, outputs: List<Outpu
 data InputFile { name: Text, options: List<CommandOption>, fingerprint: Fingerprint }
 data Output { name: Text, stream: StreamId }
 
+// A file's streams are a run of the graph's outputs, with one list of options for each.
+data OutputFile {
+  name: Text,
+  options: List<CommandOption>,
+  first_output: Size,
+  stream_options: List<List<CommandOption>>,
+}
+
 pub fn Graph.new() -> Graph {
   claim result.inputs.is_empty() and result.nodes.is_empty() and result.outputs.is_empty()
 
-  Graph { inputs: [], nodes: [], outputs: [] }
+  Graph { inputs: [], nodes: [], outputs: [], files: [], file_names: Set() }
 }
 
 // Declares the next input file. The name is usually its path, and never appears in the graph's
@@ -83,8 +98,8 @@ pub fn Graph.apply(edit self, filter: Filter, inputs: [Stream]) -> Stream fails 
   @connect(filter, inputs)[0]
 }
 
-// Declares the next output. The name is only for finding its mapping, and never appears in the
-// graph's text.
+// Declares the next output, which belongs to no file. The name is only for finding its mapping, and
+// never appears in the graph's text.
 pub fn Graph.add_output(edit self, name: Str, stream: Stream) fails ConnectError {
   claim succeeds == (old self).has(stream)
   claim @outputs
@@ -93,6 +108,29 @@ pub fn Graph.add_output(edit self, name: Str, stream: Stream) fails ConnectError
 
   if not @has(stream) { fail :unknown_stream }
   @outputs.push(Output { name, stream: stream.id() })
+}
+
+// Declares the next output file. Each of its streams becomes the graph's next output.
+pub fn Graph.add_output_file(
+  edit self,
+  name: Str,
+  streams: [FileStream],
+  options: [CommandOption] = [],
+) fails OutputFileError {
+  if not is_file_name(name) { fail :bad_name(name) }
+  if name != standard_output and @file_names.has(name) { fail :duplicate_name(name) }
+  if streams.is_empty() { fail :no_streams }
+  if not streams.all(given => @has(given.stream)) { fail :unknown_stream }
+
+  @file_names.add(name)
+  @files.push(OutputFile {
+    name,
+    options: copy options,
+    first_output: @outputs.size,
+    stream_options: streams.map(given => given.options),
+  })
+
+  @outputs.append(streams.map(given => Output { name, stream: given.stream.id() }))
 }
 
 // Returns the graph's text and mappings. The graph can be added to afterward, and built again.
@@ -144,11 +182,25 @@ pub fn Graph.build(self) -> Built {
     outputs.push(OutputMapping { name: output.name, kind: output.stream.kind, selector })
   }
 
+  files = @files.map(file => file.mapping(outputs))
   Built {
     text: notation.write(wiring.wire(@nodes, exits)),
     inputs: @input_mappings(),
     outputs,
     input_options: @input_options(),
+    files,
+  }
+}
+
+fn OutputFile.mapping(self, outputs: [OutputMapping]) -> FileMapping {
+  FileMapping {
+    name: @name,
+    options: @options,
+    outputs: List.filled_by(@stream_options.size, at => FileOutput {
+      position: @first_output + at,
+      mapping: outputs[@first_output + at],
+      options: @stream_options[at],
+    }),
   }
 }
 

@@ -89,7 +89,7 @@ internal fn track_specifier(input: Size, kind: Kind, track: Size) -> Text {
   "{input}:{letter(kind)}:{track}"
 }
 
-table letter(kind: Kind) -> Str {
+internal table letter(kind: Kind) -> Str {
   :video => "v"
   :audio => "a"
 }

@@ -1,0 +1,134 @@
+import filtergraph { CommandOption, FileMapping, FileOutput, FileStream, Filter, Graph, Stream }
+
+// Each setting is `key=value`, or a key alone.
+fn options(settings: [Str]) -> List<CommandOption> {
+  settings.map(setting => {
+    (key, value) = setting.cut('=')
+    if value is some(text) { CommandOption(key, :text(text)) } else { CommandOption(key) }
+  })
+}
+
+fn to_file(stream: Stream, settings: [Str] = []) -> FileStream {
+  FileStream { stream, options: options(settings) }
+}
+
+fn expect_arguments(graph: Graph, lines: [Str]) {
+  expect graph.build().arguments() == lines.join(" ").split(' ').map(word => "{word}")
+}
+
+test "two renditions share a picture and a sound" {
+  var graph = Graph()
+  talk = graph.add_input("talk.mp4", [CommandOption("ss", :duration(1.5s))])
+  scale = Filter.video("scale").option("w", :int(-2))
+  large = graph.apply(scale.option("h", :int(720)), [talk.video()])
+  small = graph.apply(scale.option("h", :int(360)), [talk.video()])
+  sound = graph.apply(Filter.audio("loudnorm"), [talk.audio()])
+  streams = [to_file(large, ["c=libx264", "b=3M"]), to_file(sound, ["c=aac"])]
+  graph.add_output_file("720.mp4", streams, options(["movflags=+faststart"]))
+  graph.add_output_file("360.mp4", [to_file(small, ["b=800k"]), to_file(sound)])
+
+  expect graph.build().outputs.map(output => output.name)
+    == ["720.mp4", "720.mp4", "360.mp4", "360.mp4"]
+  expect_arguments(graph, [
+    "-ss 1.5 -i talk.mp4 -filter_complex",
+    "[0:v:0]split=outputs=2[v0][v1];[v0]scale=w=-2:h=720[out0];[v1]scale=w=-2:h=360[out2];[0:a:0]loudnorm,asplit=outputs=2[out1][out3]",
+    "-movflags +faststart -map [out0] -c:v:0 libx264 -b:v:0 3M -map [out1] -c:a:0 aac 720.mp4",
+    "-map [out2] -b:v:0 800k -map [out3] 360.mp4",
+  ])
+}
+
+test "each kind of stream is numbered by itself, and a value is one argument" {
+  var graph = Graph()
+  film = graph.add_input("film.mkv")
+  french = graph.add_input("fr.wav")
+  streams = [
+    to_file(french.audio(), ["metadata=language=fra"]),
+    to_file(film.video(), ["c=copy"]),
+    to_file(film.audio(), ["c=copy", "metadata=language=eng"]),
+  ]
+
+  tags = options(["metadata=title=It's 5:30, [live]", "metadata=comment="])
+  graph.add_output_file("both.mkv", streams, tags)
+  expect graph.build().arguments().join("|")
+    == [
+      "-i|film.mkv|-i|fr.wav|-metadata|title=It's 5:30, [live]|-metadata|comment=",
+      "-map|1:a:0|-metadata:s:a:0|language=fra|-map|0:v:0|-c:v:0|copy",
+      "-map|0:a:0|-c:a:1|copy|-metadata:s:a:1|language=eng|both.mkv",
+    ].join("|")
+}
+
+// The flipped picture goes to an output with no file, and then to b.mp4.
+fn add_mirror(edit graph: Graph, output_name: Str = "mine") -> Stream {
+  flipped = graph.apply(Filter.video("hflip"), [graph.add_input("a.mp4").video()])
+  graph.add_output(output_name, flipped)
+  graph.add_output_file("b.mp4", [to_file(flipped)])
+  flipped
+}
+
+test "an output with no file is mapped last, even if it has a file's name" {
+  var graph = Graph()
+  _ = add_mirror(edit graph, each("mine", "b.mp4"))
+  expect_arguments(graph, [
+    "-i a.mp4 -filter_complex [0:v:0]hflip,split=outputs=2[out0][out1]",
+    "-map [out1] b.mp4 -map [out0]",
+  ])
+
+  built = graph.build()
+  output = FileOutput { position: 1, mapping: built.outputs[1], options: [] }
+  expect built.files == [FileMapping { name: "b.mp4", options: [], outputs: [output] }]
+}
+
+test "several files can be called -, as for measuring" {
+  var graph = Graph()
+  clip = graph.add_input("a.mp4")
+  measured = graph.apply(Filter.audio("volumedetect"), [clip.audio()])
+  graph.add_output_file("-", [to_file(measured)], options(["f=null"]))
+  graph.add_output_file("-", [to_file(clip.video())], options(["f=null"]))
+  expect_arguments(graph, [
+    "-i a.mp4 -filter_complex [0:a:0]volumedetect[out0]",
+    "-f null -map [out0] - -f null -map 0:v:0 -",
+  ])
+}
+
+test "a file that's refused leaves nothing behind" {
+  var graph = Graph(), other = Graph()
+  good = to_file(add_mirror(edit graph))
+  foreign = to_file(other.add_input("other.mp4").video())
+  before = graph.build()
+
+  for name in ["-y", "--", "", "a\0b", "-\0"] {
+    expect graph.add_output_file(name, [good]) fails :bad_name(name)
+  }
+
+  expect graph.add_output_file("b.mp4", [good]) fails :duplicate_name("b.mp4")
+  expect graph.add_output_file("c.mp4", []) fails :no_streams
+  expect graph.add_output_file("c.mp4", [good, foreign]) fails :unknown_stream
+
+  // A bad option can't be made, so no input, file or stream can be given one.
+  for key in ["vf", "map", "-", "c:v"] { expect CommandOption(key) fails _ }
+
+  expect graph.build() == before and graph.build().arguments() == before.arguments()
+  expect graph.add_output_file("c.mp4", [good]) succeeds
+}
+
+test "only an earlier file with exactly the same name is in the way" {
+  var graph = Graph()
+  flipped = add_mirror(edit graph)
+  name = each("B.mp4", "./b.mp4", "b.mp4 ", "mine", "a.mp4", "./-y")
+  expect graph.add_output_file(name, [to_file(flipped)]) succeeds
+}
+
+test "a refusal's message says what's wrong" {
+  var graph = Graph(), other = Graph(), messages = List<Text>()
+  good = to_file(add_mirror(edit graph))
+  graph.add_output_file("-y", [good]) catch e { messages.push("{e}") }
+  graph.add_output_file("b.mp4", [good]) catch e { messages.push("{e}") }
+  graph.add_output_file("c.mp4", []) catch e { messages.push("{e}") }
+  other.add_output_file("c.mp4", [good]) catch e { messages.push("{e}") }
+  expect messages == [
+    "an output file's name can't be empty, have a NUL or start with -, so it can't be '-y'",
+    "there's already an output file called 'b.mp4'",
+    "an output file needs at least one stream",
+    "the stream belongs to another graph",
+  ]
+}
