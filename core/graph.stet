@@ -6,7 +6,9 @@ import ./filter { Filter }
 import ./labels { Label, track_specifier }
 import ./network { ConnectError, Fingerprint, Input, Node, Stream, StreamId, file_fingerprint }
 import ./notation { exits_named, spells, uses_once }
-import ./output_files { FileStream, OutputFileError, is_file_name, standard_output }
+import ./output_files {
+  FileStream, OutputFileError, find_filtered_copy, is_file_name, standard_output,
+}
 import ./reading { Specifier, read_specifier }
 import ./wiring { Wiring }
 
@@ -121,6 +123,7 @@ pub fn Graph.add_output_file(
   if name != standard_output and @file_names.has(name) { fail :duplicate_name(name) }
   if streams.is_empty() { fail :no_streams }
   if not streams.all(given => @has(given.stream)) { fail :unknown_stream }
+  if find_filtered_copy(streams, options) is some(at) { fail :copied_from_filter(at) }
 
   @file_names.add(name)
   @files.push(OutputFile {

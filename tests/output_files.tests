@@ -37,6 +37,53 @@ test "two renditions share a picture and a sound" {
   ])
 }
 
+test "a file can copy its sound, if its filtered picture has a codec of its own" {
+  var graph = Graph()
+  talk = graph.add_input("talk.mp4")
+  logo = graph.add_input("logo.png", [CommandOption("loop", :flag(true))])
+  picture = graph.apply(Filter("overlay", [:video, :video], [:video]), [talk.video(), logo.video()])
+  sound = to_file(talk.audio())
+  copying = options(["shortest", "c=copy"])
+  for refused in [to_file(picture), to_file(picture, ["c=libx264", "codec=copy"])] {
+    expect graph.add_output_file("out.mp4", [refused, sound], copying) fails :copied_from_filter(0)
+  }
+
+  graph.add_output_file("out.mp4", [to_file(picture, ["c=libx264"]), sound], copying)
+  expect_arguments(graph, [
+    "-i talk.mp4 -loop 1 -i logo.png -filter_complex [0:v:0][1:v:0]overlay[out0]",
+    "-shortest -c copy -map [out0] -c:v:0 libx264 -map 0:a:0 out.mp4",
+  ])
+}
+
+// The track that feeds the filter is in the file too, and can always be copied.
+fn is_refused_as_copy(for_file: Str, for_stream: Str) -> Bool {
+  var graph = Graph()
+  track = graph.add_input("a.wav").audio()
+  filtered = to_file(graph.apply(Filter.audio("volume"), [track]), for_stream.words().list())
+  streams = [to_file(track, ["c=copy"]), filtered]
+  file_options = options(for_file.words().list())
+  graph.add_output_file("b.mka", streams, file_options) catch e {
+    expect e == :copied_from_filter(1)
+    return true
+  }
+
+  false
+}
+
+test is_refused_as_copy {
+  "", ""                       => false
+  "", "c=copy"                 => true
+  "", "codec=copy b=1"         => true
+  "", "codec=copy c=aac"       => false
+  "", "c=copy c"               => false
+  "", "c=copy2 comment=copy"   => false
+  "c=aac", "c=copy"            => true
+  "c=copy", "b=1"              => true
+  "c=copy", "codec=aac"        => false
+  "c=aac codec=copy f=mp4", "" => true
+  "codec=copy c=aac", ""       => false
+}
+
 test "each kind of stream is numbered by itself, and a value is one argument" {
   var graph = Graph()
   film = graph.add_input("film.mkv")
@@ -125,10 +172,12 @@ test "a refusal's message says what's wrong" {
   graph.add_output_file("b.mp4", [good]) catch e { messages.push("{e}") }
   graph.add_output_file("c.mp4", []) catch e { messages.push("{e}") }
   other.add_output_file("c.mp4", [good]) catch e { messages.push("{e}") }
+  graph.add_output_file("c.mp4", [good], options(["c=copy"])) catch e { messages.push("{e}") }
   expect messages == [
     "an output file's name can't be empty, have a NUL or start with -, so it can't be '-y'",
     "there's already an output file called 'b.mp4'",
     "an output file needs at least one stream",
     "the stream belongs to another graph",
+    "the file's stream 0 comes from a filter, so its codec can't be copy",
   ]
 }
