@@ -1,0 +1,288 @@
+// Declares generated commands, reads their arguments back by FFmpeg's rules, and compares what each
+// input, file and stream would receive with what was declared.
+
+import filtergraph { CommandOption, FileStream, Filter, Graph, Kind, OutputFileError, Stream }
+import random
+import ./reader
+
+data Setting { key: Text, value: Text? }
+
+// A source is a track's specifier, or a filter's name. A filter is named after the kind that it
+// writes, with a number of its own.
+data Signal { source: Text, kind: Kind }
+data Mapped { signal: Signal, settings: List<Setting> = [] }
+data File { name: Text, settings: List<Setting> = [], streams: List<Mapped> = [] }
+
+// What's pending is whatever follows the last file, and would go to one that the caller appends.
+data Command { inputs: List<File> = [], files: List<File> = [], pending: File = File { name: "" } }
+
+table Key  | takes_value: Bool {
+  c        | true
+  codec    | true
+  metadata | true
+  b        | true
+  shortest | false
+}
+
+// Names and values are the same few words, and most would mean something in another place.
+const words: List<Text> = [
+  "copy",
+  "a.mp4",
+  "b c.mp4",
+  "-",
+  "-i",
+  "-map",
+  "-c:v:0",
+  "[out0]",
+  "",
+  `it's a:b, \ `,
+  "a\0b",
+]
+
+type Word = Int where 0 <= it < words.size
+type Choices = List<(Key, Word)> where it.size <= 3
+type Picks = List<(u8, Choices)> where it.size <= 5
+
+type Action =
+  | add_input(Word, Choices)
+  | apply(pick: u8, Kind)
+  | add_output(Word, pick: u8)
+  | add_file(Word, Choices, Picks)
+
+// A graph, beside a plain record of what it was told.
+type Job {
+  graph: Graph = Graph(),
+  streams: List<(Stream, Signal)> = [],
+  command: Command = Command {},
+  output_names: List<Text> = [],
+}
+
+fn Job.perform(edit self, action: Action) {
+  match action {
+    :add_input(name, choices) => {
+      at = @command.inputs.size
+      input = @graph.add_input(words[name], options_of(settings_of(choices)))
+      @command.inputs.push(File { name: words[name], settings: settings_of(choices) })
+      @streams.push((input.video(), Signal { source: "{at}:v:0", kind: :video }))
+      @streams.push((input.audio(1), Signal { source: "{at}:a:1", kind: :audio }))
+    }
+    :apply(pick, kind) => {
+      (stream, signal) = @picked(pick)
+      name = "{kind.name}{@streams.size}"
+      filtered = @graph.apply(Filter(name, [signal.kind], [kind]), [stream])
+      @streams.push((filtered, Signal { source: name, kind }))
+    }
+    :add_output(name, pick) => {
+      (stream, signal) = @picked(pick)
+      @graph.add_output(words[name], stream)
+      @command.pending.streams.push(Mapped { signal })
+      @output_names.push(words[name])
+    }
+    :add_file(name, choices, picks) => @add_file(words[name], settings_of(choices), picks)
+  }
+}
+
+fn Job.picked(self, pick: u8) -> (Stream, Signal) {
+  @streams[@streams.size - 1 - Int(pick) % @streams.size]
+}
+
+// A file that's refused isn't recorded, so the final check sees if it left anything behind.
+fn Job.add_file(edit self, name: Str, settings: List<Setting>, picks: Picks) {
+  var file = File { name, settings }, streams = List<FileStream>()
+  for (pick, choices) in picks {
+    (stream, signal) = @picked(pick)
+    file.streams.push(Mapped { signal, settings: settings_of(choices) })
+    streams.push(FileStream { stream, options: options_of(settings_of(choices)) })
+  }
+
+  options = options_of(settings)
+  @graph.add_output_file(name, streams, options) catch e {
+    expect @refusal(file) == e
+    return
+  }
+
+  expect @refusal(file) is none
+  @command.files.push(file)
+  for _ in picks { @output_names.push(name) }
+}
+
+fn Job.refusal(self, file: File) -> OutputFileError? {
+  if file.name != "-" {
+    if file.name.get(0) is none | some('-') or file.name.has(0) { return :bad_name(file.name) }
+    if @command.files.any(earlier => earlier.name == file.name) {
+      return :duplicate_name(file.name)
+    }
+  }
+
+  if file.streams.is_empty() { return :no_streams }
+  for at, stream in file.streams {
+    var codec: Text? = none
+    for setting in file.settings + stream.settings {
+      if setting.key == "c" or setting.key == "codec" { codec = setting.value }
+    }
+
+    if codec == "copy" and not stream.signal.source.has(':') { return :copied_from_filter(at) }
+  }
+
+  none
+}
+
+fn settings_of(choices: Choices) -> List<Setting> {
+  var settings = List<Setting>()
+  for (key, word) in choices {
+    if words[word].has(0) {
+      expect CommandOption(key.name, :text(words[word])) fails :nul_in_value(key.name)
+    } else {
+      settings.push(Setting {
+        key: key.name,
+        value: if key.takes_value { words[word] } else { none },
+      })
+    }
+  }
+
+  settings
+}
+
+fn options_of(settings: [Setting]) -> List<CommandOption> {
+  settings.map(setting => {
+    value = setting.value else return CommandOption(setting.key)
+    CommandOption(setting.key, :text(value))
+  })
+}
+
+// Options pile up until a file's name, and then they're all that file's.
+fn read_command(arguments: [Text]) -> Command {
+  var command = Command {}, labels = Map<Text, Signal>(), rest = arguments.reversed()
+  while rest.pop() is some(argument) {
+    if argument == "-" or not argument.starts_with("-") {
+      command.files.push(command.take_pending(argument))
+      continue
+    }
+
+    (key, specifier) = argument[1..].cut(':')
+    if Key.from_name(key) is some(known) {
+      setting = Setting { key, value: if known.takes_value { rest.pop() } else { none } }
+      command.pending.set(setting, specifier)
+      continue
+    }
+
+    value = rest.pop() else panic("{argument} needs a value")
+    match argument {
+      "-i" => command.inputs.push(command.take_pending(value))
+      "-filter_complex" => labels = open_labels(value)
+      "-map" => {
+        signal = consume(edit labels, value.trim_prefix("[").trim_suffix("]"))
+        command.pending.streams.push(Mapped { signal })
+      }
+      else => panic("nobody declared {argument}")
+    }
+  }
+
+  expect labels.is_empty()
+  command
+}
+
+fn Command.take_pending(edit self, name: Str) -> File {
+  File { ..replace(edit @pending, File { name: "" }), name }
+}
+
+// A stream's setting goes by its specifier alone, and not by which -map it follows.
+fn File.set(edit self, setting: Setting, specifier: Str?) {
+  given = specifier else {
+    // Any later, it would override a stream's own.
+    expect @streams.is_empty()
+    @settings.push(setting)
+    return
+  }
+
+  var counts = Map<Kind, Int>(), matches = 0
+  for edit stream in @streams {
+    kind = stream.signal.kind
+    prefix = if setting.key == "metadata" { "s:" } else { "" }
+    if given == "{prefix}{kind.name[..1]}:{counts.get(kind) else 0}" {
+      stream.settings.push(setting)
+      matches += 1
+    }
+
+    counts.increment(kind)
+  }
+
+  expect matches == 1
+}
+
+// Returns what each label carries, for those that the text produces and doesn't consume.
+fn open_labels(text: Str) -> Map<Text, Signal> {
+  var labels = Map<Text, Signal>(), signal: Signal? = none
+  for filter in reader.parse(text) {
+    for label in filter.input_labels { signal = consume(edit labels, label) }
+    if not filter.name.ends_with("split") {
+      signal = Signal {
+        source: filter.name,
+        kind: if filter.name.starts_with("video") { :video } else { :audio },
+      }
+    }
+
+    for label in filter.output_labels {
+      expect not labels.has(label)
+      labels[label] = signal else panic("a splitter has an input")
+    }
+  }
+
+  labels
+}
+
+fn consume(edit labels: Map<Text, Signal>, label: Str) -> Signal {
+  if label.split(':').get(1) is some(letter) {
+    return Signal { source: label, kind: if letter == "v" { :video } else { :audio } }
+  }
+
+  labels.swap_remove(label) else panic("{label} is consumed twice, or never produced")
+}
+
+fn expect_reads_back(actions: [Action]) {
+  var job = Job {}
+  job.perform(:add_input(1, []))
+  for action in actions { job.perform(action) }
+
+  built = job.graph.build()
+  expect read_command(built.arguments()) == job.command
+  expect built.outputs.map(output => output.name) == job.output_names
+  expect built.files.map(file => (file.name, file.outputs.size))
+    == job.command.files.map(file => (file.name, file.streams.size))
+  for file in built.files {
+    for output in file.outputs {
+      expect output.mapping == built.outputs[output.position] and output.mapping.name == file.name
+    }
+  }
+}
+
+test "the arguments describe the command that was declared" (actions: List<Action>) {
+  expect_reads_back(actions)
+}
+
+test "so do those of a long command with many files" {
+  var rng = random.new(each(0..10)), actions = List<Action>()
+  for _ in 0..200 {
+    var picks = List<(u8, Choices)>()
+    for _ in 0..rng.below(6) { picks.push((u8(rng.below(8)), random_choices(edit rng))) }
+    word = rng.below(words.size)
+    actions.push(match rng.below(8) {
+      0 => :add_input(word, random_choices(edit rng))
+      1 | 2 => :apply(u8(rng.below(4)), Kind.all[rng.below(2)])
+      3 => :add_output(word, u8(rng.below(4)))
+      // The word at 3 is -, which can be used again and again.
+      else => :add_file(if rng.below(2) == 0 { 3 } else { word }, random_choices(edit rng), picks)
+    })
+  }
+
+  expect_reads_back(actions)
+}
+
+fn random_choices(edit rng: random.Rng) -> Choices {
+  var choices = List<(Key, Word)>()
+  for _ in 0..rng.below(4) {
+    choices.push((Key.all[rng.below(Key.all.size)], rng.below(words.size)))
+  }
+
+  choices
+}
