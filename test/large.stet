@@ -1,5 +1,5 @@
 // Builds graphs far larger than FFmpeg would run, in each shape that could make the work quadratic.
-import filtergraph { Filter, Graph }
+import filtergraph { CommandOption, FileStream, Filter, Graph }
 
 const size = 200_000
 
@@ -39,9 +39,39 @@ fn long_value() -> Bool {
   graph.build().text == "f=a={`\\\'`.repeat(50 * size)}"
 }
 
+fn many_output_files() -> Bool {
+  var graph = Graph()
+  flipped = graph.apply(Filter.video("hflip"), [graph.add_input("clip.mp4").video()])
+  for at in 0..size {
+    graph.add_output("mine", flipped)
+    graph.add_output_file("{at}.mp4", [FileStream { stream: flipped }])
+  }
+
+  arguments = graph.build().arguments()
+  arguments.size == 4 + 5 * size and arguments[3 + 3 * size] == "{size - 1}.mp4"
+}
+
+// Neither the input's options nor the file's may be gone through again for each stream.
+fn wide_output_file() -> Bool {
+  var graph = Graph(), streams = List<FileStream>()
+  options = List.filled(size, CommandOption("re"))
+  sound = graph.add_input("song.flac", options).audio()
+  for _ in 0..size {
+    stream = graph.apply(Filter.audio("volume"), [sound])
+    streams.push(FileStream { stream, options: [CommandOption("b", :text("96k"))] })
+  }
+
+  graph.add_output_file("all.mka", streams, options)
+  arguments = graph.build().arguments()
+  arguments.size == 5 + 6 * size
+    and arguments.last_items(3).join(" ") == "-b:a:{size - 1} 96k all.mka"
+}
+
 fn main() {
   if not long_chain() { fail WrongText { shape: "a long chain" } }
   if not wide_splitter() { fail WrongText { shape: "a wide splitter" } }
   if not many_files() { fail WrongText { shape: "many files" } }
   if not long_value() { fail WrongText { shape: "a long value" } }
+  if not many_output_files() { fail WrongText { shape: "many output files" } }
+  if not wide_output_file() { fail WrongText { shape: "a wide output file" } }
 }
