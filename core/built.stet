@@ -37,45 +37,55 @@ pub data FileOutput { position: Size, mapping: OutputMapping, options: List<Comm
 // Returns FFmpeg's arguments. The outputs that belong to no file are mapped last, so a file of the
 // caller's own can follow them. They aren't quoted for a shell.
 pub fn Built.arguments(self) -> List<Text> {
-  // FFmpeg numbers its files by counting each -i, so even one that nothing reads has to be there.
-  claim every at, input in @inputs { has_pair(result, 2 * at, "-i", input.name) }
-
-  spec text_at = 2 * @inputs.size
-  spec outputs_at = if @text.is_empty() { text_at } else { text_at + 2 }
-  claim @text.is_empty() or has_pair(result, text_at, "-filter_complex", @text)
-  claim every at, output in @outputs {
-    has_pair(result, outputs_at + 2 * at, "-map", output.selector)
-  }
-
-  claim result.size == outputs_at + 2 * @outputs.size
+  claim result == written(@items())
 
   var arguments = List<Text>()
   for at, input in @inputs {
+    invariant arguments == written(@input_items(at))
+
     if @input_options.get(at) is some(options) { add_options(edit arguments, options) }
     arguments.append(["-i", input.name])
   }
 
   if not @text.is_empty() { arguments.append(["-filter_complex", @text]) }
 
-  var in_files = Set<Size>()
-  for file in @files {
+  spec before_files = @input_items(@inputs.size) + @text_items()
+  for done, file in @files {
+    invariant arguments == written(before_files + files_items(@files[..done]))
+
     add_file(edit arguments, file)
-    for output in file.outputs { in_files.add(output.position) }
   }
 
+  in_files = positions_in(@files)
   for at, output in @outputs {
+    invariant arguments == written(before_files + files_items(@files) + @last_items(at))
+
     if not in_files.has(at) { arguments.append(["-map", output.selector]) }
   }
 
   arguments
 }
 
+fn positions_in(files: [FileMapping]) -> Set<Size> {
+  claim every position: Size { result.has(position) == is_in_file(files, position) }
+
+  Set.of(files.flat_map(file => file.outputs.map(output => output.position)))
+}
+
 // FFmpeg keeps the last setting that applies to a stream, so the file's own options come first.
 fn add_file(edit arguments: List<Text>, file: FileMapping) {
+  claim arguments == old arguments + written(file_items(file))
+
   add_options(edit arguments, file.options)
 
   var pictures: Size = 0, sounds: Size = 0
-  for output in file.outputs {
+  for done, output in file.outputs {
+    invariant pictures == count_kind(file.outputs[..done], :video)
+    invariant sounds == count_kind(file.outputs[..done], :audio)
+    invariant arguments
+      == old arguments
+        + written(option_items(file.options, none) + stream_items(file.outputs[..done]))
+
     kind = output.mapping.kind
     number = if kind == :video { pictures } else { sounds }
     arguments.append(["-map", output.mapping.selector])
@@ -88,7 +98,11 @@ fn add_file(edit arguments: List<Text>, file: FileMapping) {
 
 // If the options are for one of a file's streams, `stream` says which, as in v:0.
 fn add_options(edit arguments: List<Text>, options: [CommandOption], stream: Str? = none) {
-  for option in options {
+  claim arguments == old arguments + written(option_items(options, stream))
+
+  for done, option in options {
+    invariant arguments == old arguments + written(option_items(options[..done], stream))
+
     arguments.push(flag(option.key, stream))
     if option.value is some(value) { arguments.push(value) }
   }
@@ -100,6 +114,87 @@ fn flag(key: Str, stream: Str?) -> Text {
   if key == "metadata" { "-{key}:s:{specifier}" } else { "-{key}:{specifier}" }
 }
 
-spec fn has_pair(arguments: [Text], at: Int, flag: Str, value: Str) -> Bool {
-  0 <= at < arguments.size - 1 and arguments[at] == flag and arguments[at + 1] == value
+// What the arguments have to say, in order.
+spec fn Built.items(self) -> List<Item> {
+  @input_items(@inputs.size) + @text_items() + files_items(@files) + @last_items(@outputs.size)
 }
+
+spec fn Built.text_items(self) -> List<Item> {
+  if @text.is_empty() { [] } else { [:option("filter_complex", none, @text.bytes)] }
+}
+
+spec fn files_items(files: [FileMapping]) -> List<Item> { files.flat_map(file => file_items(file)) }
+
+// FFmpeg numbers its files by counting each -i, so even one that nothing reads has to be there.
+spec fn Built.input_items(self, count: Int) -> List<Item> {
+  input = @inputs.get(count - 1) else return []
+  @input_items(count - 1)
+    + option_items(@options_of(count - 1), none)
+    + [:option("i", none, input.name.bytes)]
+}
+
+internal spec fn Built.options_of(self, input: Int) -> List<CommandOption> {
+  @input_options.get(input) else []
+}
+
+spec fn file_items(file: FileMapping) -> List<Item> {
+  option_items(file.options, none) + stream_items(file.outputs) + [:file(file.name.bytes)]
+}
+
+spec fn stream_items(outputs: [FileOutput]) -> List<Item> {
+  last = outputs.last() else return []
+  earlier = outputs[..outputs.size - 1]
+  stream_items(earlier)
+    + [:option("map", none, last.mapping.selector.bytes)]
+    + option_items(
+      last.options,
+      stream_name(last.mapping.kind, count_kind(earlier, last.mapping.kind)),
+    )
+}
+
+spec fn count_kind(outputs: [FileOutput], kind: Kind) -> Int {
+  outputs.count(output => output.mapping.kind == kind)
+}
+
+spec fn stream_name(kind: Kind, number: Int) -> List<u8> {
+  (if kind == :video { "v:" } else { "a:" }) + signed_decimal(number)
+}
+
+// The -maps of those among the first `count` outputs that belong to no file.
+spec fn Built.last_items(self, count: Int) -> List<Item> {
+  output = @outputs.get(count - 1) else return []
+  if is_in_file(@files, count - 1) { return @last_items(count - 1) }
+  @last_items(count - 1) + [:option("map", none, output.selector.bytes)]
+}
+
+spec fn is_in_file(files: [FileMapping], position: Int) -> Bool {
+  files.any(file => file.outputs.any(output => output.position == position))
+}
+
+spec fn option_items(options: [CommandOption], stream: List<u8>?) -> List<Item> {
+  options.map(option => option_item(option, stream))
+}
+
+spec fn option_item(option: CommandOption, stream: List<u8>?) -> Item {
+  specifier: List<u8>? = if stream is some(name) {
+    if option.key == "metadata" { "s:" + name } else { name }
+  } else {
+    none
+  }
+
+  :option(option.key.bytes, specifier, if option.value is some(value) { value.bytes } else { none })
+}
+
+spec fn written(items: [Item]) -> List<List<u8>> { items.flat_map(item => written_item(item)) }
+
+spec fn written_item(item: Item) -> List<List<u8>> {
+  match item {
+    :file(name) => [name]
+    :option(key, specifier, value) => {
+      flag = if specifier is some(stream) { "-" + key + ":" + stream } else { "-" + key }
+      if value is some(text) { [flag, text] } else { [flag] }
+    }
+  }
+}
+
+spec type Item = option(key: List<u8>, specifier: List<u8>?, value: List<u8>?) | file(List<u8>)

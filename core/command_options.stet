@@ -22,6 +22,14 @@ CommandOptionError is Shown {
 
 // Returns the option that's written as `-key value`, or with no value as `-key`.
 pub fn CommandOption.new(key: Str, value: Value? = none) -> CommandOption fails CommandOptionError {
+  claim if succeeds {
+    result.key == key and result.value == value.map(given => given.spelling())
+  }
+
+  claim if succeeds and value is some(:text(text)) { result.value == text }
+  claim if value is some(:text(text)) { succeeds == (is_allowed_key(key) and not text.has(0)) }
+  claim if value is none | some(:int(_) | :flag(_)) { succeeds == is_allowed_key(key) }
+
   if not is_command_key(key) { fail :bad_key(key) }
   if is_reserved(key) { fail :reserved_key(key) }
   spelling = value.map(given => given.spelling())
@@ -40,3 +48,21 @@ table is_reserved(key: Str) -> Bool {
 }
 
 fn has_nul(value: Text?) -> Bool { value is some(text) and text.has(0) }
+
+spec fn is_allowed_key(key: [u8]) -> Bool {
+  key.size > 0
+    and (every at, byte in key {
+      byte is 'a'..='z' | 'A'..='Z' | '0'..='9' or (at > 0 and byte is '_' | '-' | '.')
+    })
+    and key != "i"
+    and key != "map"
+    and key != "vn"
+    and key != "an"
+    and key != "vf"
+    and key != "af"
+    and key != "filter"
+    and key != "filter_script"
+    and key != "lavfi"
+    and key != "filter_complex"
+    and key != "filter_complex_script"
+}

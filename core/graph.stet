@@ -7,7 +7,8 @@ import ./labels { Label, track_specifier }
 import ./network { ConnectError, Fingerprint, Input, Node, Stream, StreamId, file_fingerprint }
 import ./notation { exits_named, spells, uses_once }
 import ./output_files {
-  FileStream, OutputFileError, find_filtered_copy, is_file_name, standard_output,
+  FileStream, OutputFileError, find_filtered_copy, is_copied, is_file_name, is_filtered_copy,
+  is_valid_file_name, standard_output,
 }
 import ./reading { Specifier, read_specifier }
 import ./wiring { Wiring }
@@ -26,6 +27,30 @@ pub type Graph {
     every stream in node.inputs { has_stream(@inputs.size, @nodes, stream) }
   }
   claim every output in @outputs { has_stream(@inputs.size, @nodes, output.stream) }
+
+  // Each output file has a name that can't be taken for an option, and some of the outputs.
+  claim every file in @files {
+    is_valid_file_name(file.name) and file.first_output < file.end() <= @outputs.size
+  }
+
+  // No output is in two files, and no file overwrites another.
+  claim every at, file in @files {
+    every earlier in 0..at {
+      @files[earlier].end() <= file.first_output
+        and (@files[earlier].name != file.name or file.name == "-")
+    }
+  }
+  claim every name: Text {
+    @file_names.has(name) == @files.any(file => file.name == name)
+  }
+
+  // No file copies a stream that comes from a filter.
+  claim every file in @files {
+    every at, options in file.stream_options {
+      @outputs[file.first_output + at].stream.source is :track(_, _)
+        or not is_copied(file.options, options)
+    }
+  }
 
   // A stream that the graph has can still be used after any call.
   claim every pub method {
@@ -47,6 +72,7 @@ data OutputFile {
 
 pub fn Graph.new() -> Graph {
   claim result.inputs.is_empty() and result.nodes.is_empty() and result.outputs.is_empty()
+  claim result.files.is_empty()
 
   Graph { inputs: [], nodes: [], outputs: [], files: [], file_names: Set() }
 }
@@ -57,7 +83,7 @@ pub fn Graph.add_input(edit self, name: Str, options: [CommandOption] = []) -> I
   claim result.index == old @inputs.size and @inputs.size == result.index + 1
   claim (old @inputs).is_prefix_of(@inputs)
   claim @inputs[result.index].name == name and @inputs[result.index].options == options
-  claim @nodes == old @nodes and @outputs == old @outputs
+  claim @nodes == old @nodes and @outputs == old @outputs and @files == old @files
   claim every track: Size { @has(result.video(track)) and @has(result.audio(track)) }
 
   fingerprint = file_fingerprint(name, options)
@@ -106,7 +132,7 @@ pub fn Graph.add_output(edit self, name: Str, stream: Stream) fails ConnectError
   claim succeeds == (old self).has(stream)
   claim @outputs
     == if succeeds { old @outputs + [Output { name, stream: stream.id() }] } else { old @outputs }
-  claim @inputs == old @inputs and @nodes == old @nodes
+  claim @inputs == old @inputs and @nodes == old @nodes and @files == old @files
 
   if not @has(stream) { fail :unknown_stream }
   @outputs.push(Output { name, stream: stream.id() })
@@ -119,6 +145,10 @@ pub fn Graph.add_output_file(
   streams: [FileStream],
   options: [CommandOption] = [],
 ) fails OutputFileError {
+  claim succeeds == (old self).can_add_file(name, streams, options)
+  claim if fails { identical(self, old self) }
+  claim if succeeds { adds_file(old self, self, name, streams, options) }
+
   if not is_file_name(name) { fail :bad_name(name) }
   if name != standard_output and @file_names.has(name) { fail :duplicate_name(name) }
   if streams.is_empty() { fail :no_streams }
@@ -142,6 +172,19 @@ pub fn Graph.build(self) -> Built {
   claim result.inputs.map(input => input.name) == @input_names()
   claim result.outputs.size == @outputs.size and every at, output in @outputs {
     result.outputs[at].name == output.name and result.outputs[at].kind == output.stream.kind
+  }
+
+  // Each input and file has its own options, and each file its own outputs, with theirs.
+  claim every at, input in @inputs { result.options_of(at) == input.options }
+  claim result.files.size == @files.size
+    and every at, file in @files { lists_file(result.files[at], file, result.outputs) }
+
+  // Whatever a file takes from the text, it encodes.
+  claim every file in result.files {
+    every output in file.outputs {
+      read_specifier(output.mapping.selector) is not none
+        or not is_copied(file.options, output.options)
+    }
   }
 
   // Each input lists just the tracks of its own that are used, under their own specifiers.
@@ -196,6 +239,10 @@ pub fn Graph.build(self) -> Built {
 }
 
 fn OutputFile.mapping(self, outputs: [OutputMapping]) -> FileMapping {
+  proved require @end() <= outputs.size
+
+  claim lists_file(result, self, outputs)
+
   FileMapping {
     name: @name,
     options: @options,
@@ -267,10 +314,56 @@ spec fn Graph.can_connect(self, filter: Filter, inputs: [Stream]) -> Bool {
 spec fn adds_node(before: Graph, after: Graph, filter: Filter, inputs: [Stream]) -> Bool {
   after.inputs == before.inputs
     and after.outputs == before.outputs
+    and after.files == before.files
     and after.nodes.size == before.nodes.size + 1
     and before.nodes.is_prefix_of(after.nodes)
     and after.nodes[before.nodes.size].filter == filter
     and after.nodes[before.nodes.size].inputs == inputs.map(stream => stream.id())
+}
+
+spec fn Graph.can_add_file(
+  self,
+  name: Str,
+  streams: [FileStream],
+  options: [CommandOption],
+) -> Bool {
+  is_valid_file_name(name)
+    and (name == "-" or every file in @files { file.name != name })
+    and streams.size > 0
+    and every given in streams { @has(given.stream) and not is_filtered_copy(given, options) }
+}
+
+// The graph has one more file, whose streams are its newest outputs, and is otherwise as it was.
+spec fn adds_file(
+  before: Graph,
+  after: Graph,
+  name: Str,
+  streams: [FileStream],
+  options: [CommandOption],
+) -> Bool {
+  file = after.files.last() else return false
+  after.inputs == before.inputs
+    and after.nodes == before.nodes
+    and after.files == before.files + [file]
+    and after.outputs
+      == before.outputs + streams.map(given => Output { name, stream: given.stream.id() })
+    and file.name == name
+    and file.options == options
+    and file.first_output == before.outputs.size
+    and file.stream_options == streams.map(given => given.options)
+}
+
+spec fn OutputFile.end(self) -> Int { @first_output + @stream_options.size }
+
+spec fn lists_file(mapping: FileMapping, file: OutputFile, outputs: [OutputMapping]) -> Bool {
+  mapping.name == file.name
+    and mapping.options == file.options
+    and mapping.outputs.size == file.stream_options.size
+    and every at, output in mapping.outputs {
+      output.position == file.first_output + at
+        and outputs.get(output.position) == output.mapping
+        and output.options == file.stream_options[at]
+    }
 }
 
 spec fn Graph.uses(self, stream: StreamId) -> Bool {
