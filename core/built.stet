@@ -1,8 +1,12 @@
 // What a graph is built into: its text, and the mappings that tie it to files.
 
 import ./command_options { CommandOption }
+import ./command_reading { Item, Target, read_arguments, read_target, size_to_colon }
 import ./filter { Kind }
 import ./labels { letter }
+import ./output_files { is_valid_file_name }
+
+part proofs/built
 
 pub data Built {
   // The argument for -filter_complex. It's empty if the graph has no filters.
@@ -38,6 +42,15 @@ pub data FileOutput { position: Size, mapping: OutputMapping, options: List<Comm
 // caller's own can follow them. They aren't quoted for a shell.
 pub fn Built.arguments(self) -> List<Text> {
   claim result == written(@items())
+
+  // No name or value is taken for anything else, so none can add an option, a file or a stream.
+  claim every bare_keys: List<List<u8>> {
+    if @has_valid_names() and has_right_values(@items(), bare_keys) {
+      read_arguments(result, bare_keys) == @items()
+    }
+  } by {
+    arguments_read_back(self, bare_keys)
+  }
 
   var arguments = List<Text>()
   for at, input in @inputs {
@@ -114,6 +127,18 @@ fn flag(key: Str, stream: Str?) -> Text {
   if key == "metadata" { "-{key}:s:{specifier}" } else { "-{key}:{specifier}" }
 }
 
+// This is true of whatever `build` returns, but a caller can write a result of its own.
+internal spec fn Built.has_valid_names(self) -> Bool {
+  every file in @files { is_valid_file_name(file.name) }
+}
+
+// The options that have a value are just those that FFmpeg expects one for.
+spec fn has_right_values(items: [Item], bare_keys: [List<u8>]) -> Bool {
+  every item in items {
+    item is not :option(key, _, value) or bare_keys.has(key) == (value is none)
+  }
+}
+
 // What the arguments have to say, in order.
 spec fn Built.items(self) -> List<Item> {
   @input_items(@inputs.size) + @text_items() + files_items(@files) + @last_items(@outputs.size)
@@ -143,21 +168,19 @@ spec fn file_items(file: FileMapping) -> List<Item> {
 
 spec fn stream_items(outputs: [FileOutput]) -> List<Item> {
   last = outputs.last() else return []
-  earlier = outputs[..outputs.size - 1]
-  stream_items(earlier)
+  stream_items(outputs[..outputs.size - 1])
     + [:option("map", none, last.mapping.selector.bytes)]
-    + option_items(
-      last.options,
-      stream_name(last.mapping.kind, count_kind(earlier, last.mapping.kind)),
-    )
+    + option_items(last.options, stream_name(outputs, outputs.size - 1))
 }
 
 spec fn count_kind(outputs: [FileOutput], kind: Kind) -> Int {
   outputs.count(output => output.mapping.kind == kind)
 }
 
-spec fn stream_name(kind: Kind, number: Int) -> List<u8> {
-  (if kind == :video { "v:" } else { "a:" }) + signed_decimal(number)
+spec fn stream_name(outputs: [FileOutput], at: Int) -> List<u8> {
+  output = outputs.get(at) else return []
+  kind = output.mapping.kind
+  (if kind == :video { "v:" } else { "a:" }) + signed_decimal(count_kind(outputs[..at], kind))
 }
 
 // The -maps of those among the first `count` outputs that belong to no file.
@@ -196,5 +219,3 @@ spec fn written_item(item: Item) -> List<List<u8>> {
     }
   }
 }
-
-spec type Item = option(key: List<u8>, specifier: List<u8>?, value: List<u8>?) | file(List<u8>)

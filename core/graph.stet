@@ -179,6 +179,8 @@ pub fn Graph.build(self) -> Built {
   claim result.files.size == @files.size
     and every at, file in @files { lists_file(result.files[at], file, result.outputs) }
 
+  claim result.has_valid_names()
+
   // Whatever a file takes from the text, it encodes.
   claim every file in result.files {
     every output in file.outputs {
