@@ -139,8 +139,12 @@ spec fn has_right_values(items: [Item], bare_keys: [List<u8>]) -> Bool {
   }
 }
 
+internal spec fn count_maps(items: [Item], selector: [u8]) -> Int {
+  items.count(item => item is :option(key, _, value) and key == "map" and value == selector)
+}
+
 // What the arguments have to say, in order.
-spec fn Built.items(self) -> List<Item> {
+internal spec fn Built.items(self) -> List<Item> {
   @input_items(@inputs.size) + @text_items() + files_items(@files) + @last_items(@outputs.size)
 }
 

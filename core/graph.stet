@@ -1,6 +1,9 @@
 // A network of filters, as its caller puts it together.
 
-import ./built { Built, FileMapping, FileOutput, InputMapping, OutputMapping, Track }
+import ./built {
+  Built, FileMapping, FileOutput, InputMapping, OutputMapping, Track, all_outputs, count_maps,
+  is_partition, outputs_are_mapped_once,
+}
 import ./command_options { CommandOption }
 import ./filter { Filter }
 import ./labels { Label, track_specifier }
@@ -180,6 +183,15 @@ pub fn Graph.build(self) -> Built {
     and every at, file in @files { lists_file(result.files[at], file, result.outputs) }
 
   claim result.has_valid_names()
+
+  // The arguments have one -map for each output, and no others.
+  claim every selector: List<u8> {
+    count_maps(result.items(), selector)
+      == result.outputs.count(output => output.selector == selector)
+  } by {
+    files_partition(@files, result.files, result.outputs)
+    outputs_are_mapped_once(result, selector)
+  }
 
   // Whatever a file takes from the text, it encodes.
   claim every file in result.files {
@@ -408,4 +420,25 @@ spec fn selects(selector: [u8], stream: StreamId, earlier_exits: Int) -> Bool {
 
 spec fn maps_of(outputs: [OutputMapping], label: [u8]) -> Int {
   outputs.count(output => output.selector == "[" + label + "]")
+}
+
+proof fn files_partition(files: [OutputFile], mappings: [FileMapping], outputs: [OutputMapping]) {
+  require mappings.size == files.size,
+    every at, file in files { lists_file(mappings[at], file, outputs) }
+  require every at, file in files {
+    every earlier in 0..at { files[earlier].end() <= file.first_output }
+  }
+
+  claim is_partition(all_outputs(mappings), outputs)
+
+  if files.last() is some(last) {
+    spec earlier = mappings[..files.size - 1]
+    spec own = mappings[files.size - 1].outputs
+    files_partition(files[..files.size - 1], earlier, outputs)
+    prove all_outputs(mappings) == all_outputs(earlier) + own
+    prove every output in all_outputs(earlier) { output.position < last.first_output }
+    prove every position: Size {
+      own.count(output => output.position == position) <= Int(position >= last.first_output)
+    }
+  }
 }

@@ -107,3 +107,105 @@ pub proof fn option_lands_on_its_stream(outputs: [FileOutput], at: Int, option: 
         == (other == at)
     }
 }
+
+// Each output is mapped once, either in its file or at the end.
+
+// No output is in two places, and a file's copy of a mapping is the same as the graph's.
+internal spec fn is_partition(filed: [FileOutput], outputs: [OutputMapping]) -> Bool {
+  (every output in filed { outputs.get(output.position) == output.mapping })
+    and every position in 0..outputs.size { uses_of(filed, position) <= 1 }
+}
+
+internal spec fn all_outputs(files: [FileMapping]) -> List<FileOutput> {
+  files.flat_map(file => file.outputs)
+}
+
+spec fn maps_below(filed: [FileOutput], selector: [u8], end: Int) -> Int {
+  filed.count(output => output.position < end and output.mapping.selector == selector)
+}
+
+spec fn maps_in(filed: [FileOutput], selector: [u8]) -> Int {
+  filed.count(output => output.mapping.selector == selector)
+}
+
+internal proof fn outputs_are_mapped_once(built: Built, selector: [u8]) {
+  require is_partition(all_outputs(built.files), built.outputs)
+
+  claim count_maps(built.items(), selector)
+    == built.outputs.count(output => output.selector == selector)
+
+  inputs_map_nothing(built, built.inputs.size, selector)
+  files_map_their_outputs(built.files, selector)
+  last_map_the_rest(built, built.outputs.size, selector)
+  prove maps_below(all_outputs(built.files), selector, built.outputs.size)
+    == maps_in(all_outputs(built.files), selector)
+}
+
+proof fn options_map_nothing(options: [CommandOption], stream: List<u8>?, selector: [u8]) {
+  claim count_maps(option_items(options, stream), selector) == 0
+}
+
+proof fn inputs_map_nothing(built: Built, count: Int, selector: [u8]) {
+  claim count_maps(built.input_items(count), selector) == 0
+
+  if count > 0 {
+    inputs_map_nothing(built, count - 1, selector)
+    options_map_nothing(built.options_of(count - 1), none, selector)
+  }
+}
+
+proof fn streams_map_their_outputs(outputs: [FileOutput], selector: [u8]) {
+  claim count_maps(stream_items(outputs), selector) == maps_in(outputs, selector)
+
+  if outputs.last() is some(last) {
+    streams_map_their_outputs(outputs[..outputs.size - 1], selector)
+    options_map_nothing(last.options, stream_name(outputs, outputs.size - 1), selector)
+  }
+}
+
+proof fn files_map_their_outputs(files: [FileMapping], selector: [u8]) {
+  claim count_maps(files_items(files), selector) == maps_in(all_outputs(files), selector)
+
+  if files.last() is some(last) {
+    files_map_their_outputs(files[..files.size - 1], selector)
+    options_map_nothing(last.options, none, selector)
+    streams_map_their_outputs(last.outputs, selector)
+  }
+}
+
+proof fn last_map_the_rest(built: Built, count: Int, selector: [u8]) {
+  require is_partition(all_outputs(built.files), built.outputs), 0 <= count <= built.outputs.size
+
+  spec filed = all_outputs(built.files)
+  claim maps_below(filed, selector, count) + count_maps(built.last_items(count), selector)
+    == built.outputs[..count].count(output => output.selector == selector)
+
+  if count > 0 {
+    last_map_the_rest(built, count - 1, selector)
+    uses_show_in_file(built.files, count - 1)
+    one_more_position(filed, built.outputs, count - 1, selector)
+  }
+}
+
+spec fn uses_of(filed: [FileOutput], position: Int) -> Int {
+  filed.count(output => output.position == position)
+}
+
+proof fn uses_show_in_file(files: [FileMapping], position: Int) {
+  claim (uses_of(all_outputs(files), position) > 0) == is_in_file(files, position)
+
+  if files.size > 0 { uses_show_in_file(files[..files.size - 1], position) }
+}
+
+proof fn one_more_position(filed: [FileOutput], outputs: [OutputMapping], at: Int, selector: [u8]) {
+  require 0 <= at < outputs.size
+  require every output in filed { outputs.get(output.position) == output.mapping }
+
+  claim maps_below(filed, selector, at + 1)
+    == maps_below(filed, selector, at)
+      + if outputs[at].selector == selector { uses_of(filed, at) } else { 0 }
+
+  if filed.size > 0 {
+    one_more_position(filed[..filed.size - 1], outputs, at, selector)
+  }
+}
