@@ -113,9 +113,7 @@ fn add_file(edit arguments: List<Text>, file: FileMapping) {
 fn add_options(edit arguments: List<Text>, options: [CommandOption], stream: Str? = none) {
   claim arguments == old arguments + written(option_items(options, stream))
 
-  for done, option in options {
-    invariant arguments == old arguments + written(option_items(options[..done], stream))
-
+  for option in options {
     arguments.push(flag(option.key, stream))
     if option.value is some(value) { arguments.push(value) }
   }

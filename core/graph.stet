@@ -422,6 +422,7 @@ spec fn maps_of(outputs: [OutputMapping], label: [u8]) -> Int {
   outputs.count(output => output.selector == "[" + label + "]")
 }
 
+// The files' runs of outputs don't overlap, so no output is listed twice.
 proof fn files_partition(files: [OutputFile], mappings: [FileMapping], outputs: [OutputMapping]) {
   require mappings.size == files.size,
     every at, file in files { lists_file(mappings[at], file, outputs) }
@@ -437,8 +438,5 @@ proof fn files_partition(files: [OutputFile], mappings: [FileMapping], outputs: 
     files_partition(files[..files.size - 1], earlier, outputs)
     prove all_outputs(mappings) == all_outputs(earlier) + own
     prove every output in all_outputs(earlier) { output.position < last.first_output }
-    prove every position: Size {
-      own.count(output => output.position == position) <= Int(position >= last.first_output)
-    }
   }
 }

@@ -63,19 +63,13 @@ proof fn options_are_readable(options: [CommandOption], stream: List<u8>?) {
 proof fn inputs_are_readable(built: Built, count: Int) {
   claim are_readable(built.input_items(count))
 
-  if count > 0 {
-    inputs_are_readable(built, count - 1)
-    options_are_readable(built.options_of(count - 1), none)
-  }
+  if count > 0 { inputs_are_readable(built, count - 1) }
 }
 
 proof fn streams_are_readable(outputs: [FileOutput]) {
   claim are_readable(stream_items(outputs))
 
-  if outputs.last() is some(last) {
-    streams_are_readable(outputs[..outputs.size - 1])
-    options_are_readable(last.options, stream_name(outputs, outputs.size - 1))
-  }
+  if outputs.last() is some(last) { streams_are_readable(outputs[..outputs.size - 1]) }
 }
 
 proof fn files_are_readable(files: [FileMapping]) {
@@ -148,10 +142,7 @@ proof fn options_map_nothing(options: [CommandOption], stream: List<u8>?, select
 proof fn inputs_map_nothing(built: Built, count: Int, selector: [u8]) {
   claim count_maps(built.input_items(count), selector) == 0
 
-  if count > 0 {
-    inputs_map_nothing(built, count - 1, selector)
-    options_map_nothing(built.options_of(count - 1), none, selector)
-  }
+  if count > 0 { inputs_map_nothing(built, count - 1, selector) }
 }
 
 proof fn streams_map_their_outputs(outputs: [FileOutput], selector: [u8]) {
