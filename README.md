@@ -1,6 +1,6 @@
 # filtergraph
 
-A Stet package that writes a network of media filters as the text that FFmpeg's `-filter_complex` takes. You declare filters and connect them, and may use a stream as often as you like, or not at all. The package adds the splitters and sinks, joins straight runs into chains, makes up the labels and escapes the options. It only writes text, and never runs FFmpeg.
+A Stet package that writes a network of media filters as the text that FFmpeg's `-filter_complex` takes. You declare filters and connect them, and may use a stream as often as you like, or not at all. The package adds the splitters and sinks, joins straight runs into chains, makes up the labels and escapes the options. Given your output files, it writes the whole argument list too. It only writes text, and never runs FFmpeg.
 
 Add it to your project with `stet add PATH/TO/THIS/FOLDER media/filtergraph`.
 
@@ -35,6 +35,49 @@ sound: -map 0:a:0
 
 demo/main.stet is a longer example, which prints a whole command for a shell.
 
+## A whole command
+This job trims its input and writes two renditions, which share one sound.
+
+```stet
+import media/filtergraph { CommandOption, FileStream, Filter, Graph }
+
+fn main() {
+  scale = Filter.video("scale").option("w", :int(-2))
+
+  var graph = Graph()
+  talk = graph.add_input("talk.mp4", [CommandOption("ss", :duration(1.5s))])
+  large = graph.apply(scale.option("h", :int(720)), [talk.video()])
+  small = graph.apply(scale.option("h", :int(360)), [talk.video()])
+  sound = graph.apply(Filter.audio("loudnorm"), [talk.audio()])
+
+  streams = [
+    FileStream { stream: large, options: [CommandOption("b", :text("3M"))] },
+    FileStream { stream: sound, options: [CommandOption("c", :text("aac"))] },
+  ]
+
+  graph.add_output_file("720.mp4", streams, [CommandOption("movflags", :text("+faststart"))])
+  graph.add_output_file("360.mp4", [FileStream { stream: small }, FileStream { stream: sound }])
+
+  Console.print(graph.build().arguments().join(" "))
+}
+```
+
+That prints these arguments, on one line:
+
+```
+-ss 1.5 -i talk.mp4
+-filter_complex [0:v:0]split=outputs=2[v0][v1];[v0]scale=w=-2:h=720[out0];[v1]scale=w=-2:h=360[out2];[0:a:0]loudnorm,asplit=outputs=2[out1][out3]
+-movflags +faststart -map [out0] -b:v:0 3M -map [out1] -c:a:0 aac 720.mp4
+-map [out2] -map [out3] 360.mp4
+```
+
+To measure a stream and write nothing, send it to the file `-` with `f=null`. Any number of files can have that name.
+
+```stet
+measured = graph.apply(Filter.audio("volumedetect"), [talk.audio()])
+graph.add_output_file("-", [FileStream { stream: measured }], [CommandOption("f", :text("null"))])
+```
+
 ## Calls
 
 | Call | What it does |
@@ -42,46 +85,57 @@ demo/main.stet is a longer example, which prints a whole command for a shell.
 | `Filter(name, inputs, outputs)` | Declares a filter, with `:video` or `:audio` for each input and output. Either list may be empty. |
 | `Filter.video(name)`, `Filter.audio(name)` | Declares a filter with one input and one output of that kind. |
 | `filter.option(key, value)` | Returns the filter with an option set, to a `:text`, `:int`, `:float`, `:flag` or `:duration`. Don't escape the value. |
-| `graph.add_input(name)` | Declares the next input file. Its streams are `input.video()` and `input.audio()`, or `input.audio(1)` for the second, and so on. |
+| `CommandOption(key, value)`, `CommandOption(key)` | Makes an option for an input, an output file or one of its streams. Leave out the `-`, and any `:v:0`. Keys that change connections, such as `map` and `vf`, are refused. |
+| `graph.add_input(name, options)` | Declares the next input file. The options may be left out. Its streams are `input.video()` and `input.audio()`, or `input.audio(1)` for the second, and so on. |
 | `graph.apply(filter, streams)` | Connects a filter that has one output, and returns that stream. |
 | `graph.connect(filter, streams)` | Connects any filter, and returns a list of its outputs. |
-| `graph.add_output(name, stream)` | Declares the next output. |
-| `graph.build()` | Returns the graph's `text`, its `inputs` (each file's name and the tracks that are used) and its `outputs` (each one's name, kind and `-map` selector). |
-| `built.arguments()` | Returns the `-i`, `-filter_complex` and `-map` arguments as a list. Add your codecs and the output file. To give a file its own options, or to write several, use the mappings. |
+| `graph.add_output(name, stream)` | Declares the next output, which belongs to no file. |
+| `graph.add_output_file(name, streams, options)` | Declares the next output file. Each stream is a `FileStream { stream, options }`, and becomes the next output, named after the file. Both kinds of options may be left out. |
+| `graph.build()` | Returns the graph's `text`, its `inputs` (each file's name and the tracks that are used), its `outputs` (each one's name, kind and `-map` selector) and its `files` (each one's name, options and own outputs). `input_options` has a list for each input, or is empty if none has any. |
+| `built.arguments()` | Returns the arguments as a list: the inputs, the text, each output file, and last the `-map`s of outputs that belong to no file. After those, add a file of your own. |
 
-A call fails with a `BadFilterName`, an `OptionError` or a `ConnectError`, and then the graph is unchanged. Building never fails.
+A call fails with a `BadFilterName`, an `OptionError`, a `CommandOptionError`, a `ConnectError` or an `OutputFileError`, and then the graph is unchanged. An output file is refused if it has no streams or another graph's, if its name is taken or could be misread, or if its `c` or `codec` would `copy` a stream that comes from a filter. NOTES.md has the exact rules. Building never fails.
 
 ## What's up to you
 - **Declare each filter truthfully.** The package has no list of FFmpeg's filters. If an option sets the number of pads, as `inputs` does for `amix`, set it to match your declaration.
+- **Whether a command option takes a value is up to you.** The package has no list of options. If you leave out a value that FFmpeg expects, it takes the next argument for one. If you give one that it doesn't expect, it takes that for a file or an option.
+- **So is what an option means.** Give a stream only those that FFmpeg can set for one stream. A global option, such as `y`, applies to the whole command wherever you put it. Only `c` and `codec` are checked for `copy`, and not `vcodec` or `acodec`.
+- **Don't leave an endless source unused.** Unused filters stay in the text, as in `sine,anullsink`, which may keep FFmpeg working for nothing.
+- **Give the text an output.** One with none, such as `[0:a:0]volumedetect,anullsink`, builds, but FFmpeg 7 is believed to refuse it. And with no `-map` at all, FFmpeg chooses streams itself. To measure, use the file `-`, as above.
 - **A filter may give its own meaning to the value that it receives.** For instance, `drawtext` expands `%` and `\` unless `expansion` is `none`.
 - **Set an option by just one of its names.** The package doesn't know that `w` and `width` are one option, so it writes both, and FFmpeg keeps the one that's later in the text.
 - **An input's name is passed to `-i` as it stands.** FFmpeg takes `12:30.mp4` or `concat:a|b` for a URL, and `-` for standard input. Put `file:` before a path that you didn't choose.
-- **Use a stream with its own graph,** or with a copy that was made after the stream was. Any other graph refuses it, unless it has the same stream in the same position, made by the same filters from files with the same names.
+- **Use a stream with its own graph,** or with a copy that was made after the stream was. Any other graph refuses it, unless it has the same stream in the same position, made by the same filters from files with the same names and options.
 - **The text and the arguments aren't quoted for a shell.** Pass them to FFmpeg directly, or quote each with `shlex.quote`, as the demo does.
 
 ## What's proved
-The proofs run from each call to the text and the mappings that `build` returns. What they say of the text goes by the definition of FFmpeg's reading in core/reading.stet.
+The proofs run from each call to the text and the mappings that `build` returns, and on to the arguments. What they say of the text and the arguments goes by the definitions of FFmpeg's reading in core/reading.stet and core/command_reading.stet.
 
-- **Each call does just what it says.** `add_input`, `add_output`, `connect` and `apply` add their one thing, and leave the rest of the graph alone. A call that's refused changes nothing.
+- **Each call does just what it says.** `add_input`, `add_output`, `add_output_file`, `connect` and `apply` add what they're given, and leave the rest of the graph alone. A call that's refused changes nothing.
 - **A graph accepts its own streams,** however many calls later they're used.
 - **Sound and pictures aren't mixed up.** `connect` succeeds exactly when each of the filter's inputs gets one of the graph's streams of its declared kind, and so does `apply` for a filter with one output. In the text, every filter, splitter and sink is connected to the kinds that it takes.
 - **Each label in the text is produced once and consumed once,** by a filter or by an output's selector. The text reads each track at most once, and only if you used it.
 - **The text has your filters and connections, and no others.** Each use of a filter appears once, with its name and options, and gets the streams that you connected to it, in their order. Anything else is a splitter or a sink whose name and count suit its links. So no name or value can add a filter, an option or a connection.
-- **The mappings fit the text.** Inputs and outputs are listed in the order that they were declared, and each output's selector leads to its stream. Each input lists exactly the tracks that are used, and a specifier names its track's file, kind and number. `arguments` has every input, then the text if there is any, and then every selector, in order.
+- **The mappings fit the text.** Inputs and outputs are listed in the order that they were declared, and each output's selector leads to its stream. Each input lists exactly the tracks that are used, and a specifier names its track's file, kind and number.
+- **Each output file gets your streams, in your order.** The arguments are every input, then the text if there is any, then each file, and then the outputs that belong to none. Each output has exactly one `-map`, and there are no others.
+- **A command option lands where you put it.** It's written with its own input, file or stream, in order and with its value unchanged, and a stream's specifier picks that stream and no other in the file. If just the options that take a value have one, FFmpeg reads the arguments as exactly those options and files. So no name or value can add an option, a file or a stream.
+- **A filter's stream isn't copied.** The last `c` or `codec` that applies to it is never `copy`.
+- **Just the valid files are accepted.** `add_output_file` succeeds exactly when the rules in NOTES.md allow it, and no two files have the same name, unless that's `-`.
 - **Options survive.** A text that's set reaches its filter as it was given, an integer in decimal, and a flag as 1 or 0. Setting an option replaces only the one with exactly that key, and each keeps its place.
-- **Just the valid names are accepted.** A filter's name is accepted exactly when it follows the rule in NOTES.md. An option with a text, an integer or a flag is accepted exactly when its key does, and its value has no NUL.
+- **Just the valid names are accepted.** A filter's name is accepted exactly when it follows the rule in NOTES.md. An option with a text, an integer or a flag is accepted exactly when its key does, and its value has no NUL. So is a command option with one of those, or with no value.
 - **No index or lookup can fail.**
 
 ## Where the proofs stop
-- Nothing has been run through FFmpeg itself. Both the definition and the tests' reader were written from knowledge of its parser, so a mistake about FFmpeg could be in both.
+- Nothing has been run through FFmpeg itself. Both the definitions and the tests' readers were written from knowledge of its parser, so a mistake about FFmpeg could be in both.
 - They take your declarations as true. See "What's up to you".
 - They cover the calls that return. Four conditions that only a bug in the package could break are checked at run time, by a `panic`: an escaped text is still valid UTF-8, a splitter's count is a valid option, a stream's count of readers fits in a `Size`, and each link that enters the graph comes from a file. One counter is checked for overflow too.
 
 ## What's only tested
 - That another graph's stream is never taken for a different one. The check compares 64-bit hashes, so it catches mistakes, but someone could construct two streams that it confuses.
-- How floats and durations are spelled, and that they're accepted. That their spelling then reaches the filter is proved.
+- How floats and durations are spelled, and that they're accepted. That their spelling then reaches the filter or the arguments is proved.
 - That the text is no longer than it needs to be: every straight run is joined, and there's no needless splitter or sink.
 - The order of an input's tracks, how labels are numbered, and which error and message a refusal has.
-- Size. test/large.stet builds graphs of 200,000 filters, in under a second each.
+- That programs written before there were output files still compile. One kind doesn't: a pattern that takes a whole `Built` apart now needs a `..`.
+- Size. test/large.stet builds graphs of 200,000 filters, output files or streams in one file, in under a second each.
 
-The tests also cover much of what's proved, by other means. They declare generated networks, with options, reused filters and refused calls, read the text back with a reader of their own, and compare it with what was declared.
+The tests also cover much of what's proved, by other means. They declare generated networks and commands, with options, reused filters and refused calls, read the text and the arguments back with readers of their own, and compare those with what was declared.
