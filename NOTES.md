@@ -1,9 +1,7 @@
 # Notes
 
 ## Open questions
-- Is it all right that `Built` has two more fields? The result has to list the files, and old programs have to compile, but Stet refuses a pattern that leaves out a field. So one that says `Built { text, inputs, outputs } = built` needs a `..`, and a whole `Built` that's printed or encoded shows the new fields. Every other record and error is as it was. The alternative is a second `build` call with a result of its own, but then the first one's arguments would silently leave out options and files.
-- Is a `copy` that's overridden all right? "Never written with `copy`" is taken to mean the codec that counts, which is the last. So a filter's stream with `c=copy` and then `c=libx264` is accepted, and both are written.
-- Should `vcodec=copy` and `acodec=copy` be refused for a filter's stream too? Today only `c` and `codec` are looked at, so that mistake is left for FFmpeg to find.
+- Is this how you'd settle two labels that clash? The ticket doesn't say. Two outputs can have one name, `a b` and `a-b` both become `a_b`, and a name can be `out1` or `v0`. Following the ticket there would break rule 1, and no call may be refused. So just in those graphs, an output's label gets a suffix, as in `[picture_1]`, or the labels between filters skip a number. The exact rules are below.
 
 ## Rules that must always hold
 1. Every internal label is produced once and consumed once, however often I use a stream, and even if I never use it.
@@ -14,8 +12,14 @@
 6. Every command option lands on just the input, file or stream that I gave it to, with its value unchanged, and nothing in a name or a value can add an option, a file or a stream.
 7. Each output file gets exactly my streams, in my order.
 8. A stream that comes from a filter is never written with `copy` as its `c` or `codec`.
+9. An output's label is spelled the same in the text, in its selector and in the arguments.
+10. `add_output` accepts any name, and building never fails.
 
 ## Other rules
+- The outputs that come from filters are numbered from 0, in order, whether or not their labels show it. One that belongs to a file, or has an empty name, is always labeled `outN`.
+- Any other output from a filter is labeled by its name. ASCII letters, digits and `_` are kept, with their case, and each other code point becomes one `_`. The result reports the name as it was given.
+- If that label is an earlier output's name, spelled in the same way, or is an `outN` that's in use as above, it gets `_N` added, with the output's own number. Then it gets more `_`s for as long as that's another output's label, so a suffix never costs another output its name.
+- The labels between filters are `vN` and `aN`, numbered together from 0. They skip a number if the label would be an output's.
 - A file's track is split like any other stream if filters read it more than once. An unused track needs no sink.
 - A track that's an output as it stands is mapped directly, and not through the graph, so FFmpeg can copy it.
 - A filter whose outputs are all unused stays in the graph, with sinks, since it may be there to measure or log.
@@ -34,4 +38,4 @@
 - The arguments are the inputs, the text if any, each output file in declared order, and last the `-map`s of outputs that belong to no file. A file is its options, then each stream's `-map` and options, then its name.
 - A stream's key gets `:v:N` or `:a:N` added, where N counts that file's streams of that kind from 0. For `metadata` it's `:s:v:N` or `:s:a:N`.
 - An output file is refused if it has no streams, or another graph's stream, or if its name is empty, has a NUL, starts with `-` or is exactly an earlier output file's. The name `-` alone is always allowed. The names of inputs and of other outputs don't count.
-- An output file is refused if a stream from a filter would be copied: its last `c` or `codec`, or if it has neither then its file's last, has the value `copy`. One with no value still counts as the last.
+- An output file is refused if a stream from a filter would be copied: its last `c` or `codec`, or if it has neither then its file's last, has the value `copy`. One with no value still counts as the last. `vcodec` and `acodec` aren't checked.
