@@ -29,8 +29,8 @@ pub data InputMapping { name: Text, tracks: List<Track> }
 // The specifier is FFmpeg's name for the stream, such as 0:v:1.
 pub data Track { kind: Kind, number: Size, specifier: Text }
 
-// The selector is the argument for -map. It's a label such as [out0], or a specifier such as 0:a:0
-// for a track that goes out unfiltered.
+// The selector is the argument for -map. It's a label such as [picture] or [out0], or a
+// specifier such as 0:a:0 for a track that goes out unfiltered.
 pub data OutputMapping { name: Text, kind: Kind, selector: Text }
 
 pub data FileMapping { name: Text, options: List<CommandOption>, outputs: List<FileOutput> }

@@ -6,6 +6,8 @@ internal type ExitLabel { pub readonly text: Text }
 
 // Returns a different label for each exit. One whose name is empty goes by its position.
 internal fn label_exits(names: [Text]) -> List<ExitLabel> {
+  claim result.size == names.size and are_distinct(result)
+
   wanted = List.filled_by(names.size, at => wanted_label(names[at], at))
 
   // Every label that's wanted gets its owner before any suffix is tried, so that a suffix can't
@@ -41,6 +43,12 @@ fn wanted_label(name: Str, position: Size) -> Text {
   label
 }
 
-internal spec fn is_word(text: [u8]) -> Bool {
+internal spec fn are_distinct(labels: [ExitLabel]) -> Bool {
+  every at, label in labels {
+    every earlier in 0..at { labels[earlier].text != label.text }
+  }
+}
+
+spec fn is_word(text: [u8]) -> Bool {
   text.size > 0 and every byte in text { byte is 'a'..='z' | 'A'..='Z' | '0'..='9' | '_' }
 }

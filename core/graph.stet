@@ -5,6 +5,7 @@ import ./built {
   is_partition, outputs_are_mapped_once,
 }
 import ./command_options { CommandOption }
+import ./exit_labels { ExitLabel, label_exits }
 import ./filter { Filter }
 import ./labels { Label, track_specifier }
 import ./network { ConnectError, Fingerprint, Input, Node, Stream, StreamId, file_fingerprint }
@@ -63,7 +64,7 @@ pub type Graph {
   }
 
 data InputFile { name: Text, options: List<CommandOption>, fingerprint: Fingerprint }
-data Output { name: Text, stream: StreamId }
+data Output { name: Text, stream: StreamId, is_in_file: Bool }
 
 // A file's streams are a run of the graph's outputs, with one list of options for each.
 data OutputFile {
@@ -129,16 +130,21 @@ pub fn Graph.apply(edit self, filter: Filter, inputs: [Stream]) -> Stream fails 
   @connect(filter, inputs)[0]
 }
 
-// Declares the next output, which belongs to no file. The name is only for finding its mapping, and
-// never appears in the graph's text.
+// Declares the next output, which belongs to no file. If its stream comes from a filter, its label
+// is made from the name.
 pub fn Graph.add_output(edit self, name: Str, stream: Stream) fails ConnectError {
   claim succeeds == (old self).has(stream)
   claim @outputs
-    == if succeeds { old @outputs + [Output { name, stream: stream.id() }] } else { old @outputs }
+    == if succeeds {
+      old @outputs + [Output { name, stream: stream.id(), is_in_file: false }]
+    } else {
+      old @outputs
+    }
+
   claim @inputs == old @inputs and @nodes == old @nodes and @files == old @files
 
   if not @has(stream) { fail :unknown_stream }
-  @outputs.push(Output { name, stream: stream.id() })
+  @outputs.push(Output { name, stream: stream.id(), is_in_file: false })
 }
 
 // Declares the next output file. Each of its streams becomes the graph's next output.
@@ -166,7 +172,11 @@ pub fn Graph.add_output_file(
     stream_options: streams.map(given => given.options),
   })
 
-  @outputs.append(streams.map(given => Output { name, stream: given.stream.id() }))
+  @outputs.append(streams.map(given => Output {
+    name,
+    stream: given.stream.id(),
+    is_in_file: true,
+  }))
 }
 
 // Returns the graph's text and mappings. The graph can be added to afterward, and built again.
@@ -210,32 +220,46 @@ pub fn Graph.build(self) -> Built {
   }
 
   // The text has the graph's filters and connections, and nothing else but splitters and sinks.
+  spec chosen = @exit_labels()
   claim any wired: Wiring {
     wired.is_sound()
       and wired.implements(@nodes, exit_streams(@outputs))
-      and spells(result.text, wired)
+      and spells(result.text, wired, chosen)
   }
 
   // Each output's selector leads to its stream.
   claim every at, output in @outputs {
-    selects(result.outputs[at].selector, output.stream, exit_streams(@outputs[..at]).size)
+    selects(
+      result.outputs[at].selector,
+      output.stream,
+      chosen.get(exit_streams(@outputs[..at]).size),
+    )
   }
+
+  exit_labels = @exit_labels()
 
   // A track that goes out unfiltered stays out of the graph, so that FFmpeg can copy it without
   // encoding it again.
   var exits = List<StreamId>(), outputs = List<OutputMapping>()
   for done, output in @outputs {
     invariant exits == exit_streams(@outputs[..done])
-    invariant every label: List<u8> { maps_of(outputs, label) == exits_named(label, exits.size) }
+    invariant every label: List<u8> {
+      maps_of(outputs, label) == exits_named(label, exit_labels[..exits.size])
+    }
+
     invariant outputs.size == done and every at, earlier in @outputs[..done] {
-      selects(outputs[at].selector, earlier.stream, exit_streams(@outputs[..at]).size)
+      selects(
+        outputs[at].selector,
+        earlier.stream,
+        exit_labels.get(exit_streams(@outputs[..at]).size),
+      )
     }
 
     selector = match output.stream.source {
       :track(input, track) => track_specifier(input, output.stream.kind, track)
       :pad(_, _) => {
         exits.push(output.stream)
-        Label.exit(exits.size - 1).notation()
+        Label.exit(exit_labels[exits.size - 1]).notation()
       }
     }
 
@@ -244,12 +268,18 @@ pub fn Graph.build(self) -> Built {
 
   files = @files.map(file => file.mapping(outputs))
   Built {
-    text: notation.write(wiring.wire(@nodes, exits)),
+    text: notation.write(wiring.wire(@nodes, exits), exit_labels),
     inputs: @input_mappings(),
     outputs,
     input_options: @input_options(),
     files,
   }
+}
+
+// A file's streams all have its name, so they go by their numbers, like an output with no name.
+fn Graph.exit_labels(self) -> List<ExitLabel> {
+  filtered = @outputs.filter(output => output.stream.source is :pad(_, _))
+  label_exits(filtered.map(output => if output.is_in_file { "" } else { output.name }))
 }
 
 fn OutputFile.mapping(self, outputs: [OutputMapping]) -> FileMapping {
@@ -360,7 +390,8 @@ spec fn adds_file(
     and after.nodes == before.nodes
     and after.files == before.files + [file]
     and after.outputs
-      == before.outputs + streams.map(given => Output { name, stream: given.stream.id() })
+      == before.outputs
+        + streams.map(given => Output { name, stream: given.stream.id(), is_in_file: true })
     and file.name == name
     and file.options == options
     and file.first_output == before.outputs.size
@@ -409,12 +440,12 @@ spec fn exit_streams(outputs: [Output]) -> List<StreamId> {
   outputs.map(output => output.stream).filter(stream => stream.source is :pad(_, _))
 }
 
-// A track is selected by its specifier, and a filter's stream by the label of the next exit.
-spec fn selects(selector: [u8], stream: StreamId, earlier_exits: Int) -> Bool {
+// A track is selected by its specifier, and a filter's stream by its exit's label.
+spec fn selects(selector: [u8], stream: StreamId, label: ExitLabel?) -> Bool {
   match stream.source {
     :track(input, track) => read_specifier(selector)
       == Specifier { input, kind: stream.kind, track }
-    :pad(_, _) => selector == "[out" + signed_decimal(earlier_exits) + "]"
+    :pad(_, _) => label is some(chosen) and selector == "[" + chosen.text + "]"
   }
 }
 

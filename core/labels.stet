@@ -1,64 +1,74 @@
-// Gives a label to each link that leads into or out of a chain. Nothing that a caller wrote goes
-// into a label, so labels need no escaping.
+// Gives a label to each link that leads into or out of a chain. An exit's label is chosen before
+// any other, in exit_labels.stet. No label needs escaping.
 
 import ./chains { links_out }
+import ./exit_labels { ExitLabel, are_distinct }
 import ./filter { Kind }
 import ./network { StreamId }
 import ./reading { Specifier, is_plain, read_specifier }
 import ./wiring { Link, Step }
 
-// An exit is numbered by its position among the graph's exits.
 internal type Label =
   | track(input: Size, kind: Kind, track: Size)
-  | exit(position: Size)
+  | exit(ExitLabel)
   | inner(kind: Kind, number: Size)
 
 internal type Labels = Map<Link, Label>
 
-// Inner labels are numbered in the order that they first appear.
-internal fn label_links(entries: [Link], chains: [List<Step>], exits: [Link]) -> Labels {
+// Inner labels are numbered in the order that they first appear, skipping any that an exit has.
+internal fn label_links(
+  entries: [Link],
+  chains: [List<Step>],
+  exits: [Link],
+  exit_labels: [ExitLabel],
+) -> Labels {
   proved require every link in entries {
     every other in entries { link == other or link.stream != other.stream }
   }
 
   proved require every chain in chains { chain.size > 0 }
   proved require every link in exits { exits.count_of(link) == 1 and not entries.has(link) }
+  proved require exit_labels.size == exits.size and are_distinct(exit_labels)
 
-  claim is_labeling(result, entries, exits)
+  claim is_labeling(result, entries, exits, exit_labels)
   claim every link: Link {
     if chains.sum(chain => links_out(chain).count_of(link)) > 0 { result.has(link) }
   }
 
   var labels = Labels()
   for done, link in entries {
-    invariant is_labeling(labels, entries[..done], []) and numbers_below(labels, 0, 0)
+    invariant is_labeling(labels, entries[..done], [], exit_labels) and has_only(labels, [], 0)
 
     :track(input, track) = link.stream.source else panic("an entry comes from an input file")
     labels[link] = :track(input, link.stream.kind, track)
   }
 
   for position, link in exits {
-    invariant is_labeling(labels, entries, exits[..position]) and numbers_below(labels, position, 0)
+    invariant is_labeling(labels, entries, exits[..position], exit_labels)
+      and has_only(labels, exit_labels[..position], 0)
 
-    labels[link] = :exit(position)
+    labels[link] = :exit(exit_labels[position])
   }
 
+  taken = Set.of(exit_labels.map(label => label.text))
   var inner_count: Size = 0
   for done, chain in chains {
-    invariant is_labeling(labels, entries, exits) and numbers_below(labels, exits.size, inner_count)
+    invariant is_labeling(labels, entries, exits, exit_labels)
+      and has_only(labels, exit_labels, inner_count)
     invariant every link: Link {
       if chains[..done].sum(earlier => links_out(earlier).count_of(link)) > 0 { labels.has(link) }
     }
 
     spec before = labels
     for pad, link in chain[chain.size - 1].outputs {
-      invariant is_labeling(labels, entries, exits)
-        and numbers_below(labels, exits.size, inner_count)
+      invariant is_labeling(labels, entries, exits, exit_labels)
+        and has_only(labels, exit_labels, inner_count)
       invariant every other: Link {
         if before.has(other) or links_out(chain)[..pad].has(other) { labels.has(other) }
       }
 
       if labels.has(link) { continue }
+      while taken.has(inner_name(link.stream.kind, inner_count)) { inner_count += 1 }
       labels[link] = :inner(link.stream.kind, inner_count)
       inner_count += 1
     }
@@ -73,10 +83,12 @@ internal fn Label.notation(self) -> Text {
 
   match self {
     :track(input, kind, track) => "[{track_specifier(input, kind, track)}]"
-    :exit(position) => "[out{position}]"
-    :inner(kind, number) => "[{letter(kind)}{number}]"
+    :exit(label) => "[{label.text}]"
+    :inner(kind, number) => "[{inner_name(kind, number)}]"
   }
 }
+
+fn inner_name(kind: Kind, number: Size) -> Text { "{letter(kind)}{number}" }
 
 // Returns FFmpeg's name for one of an input file's streams, such as 0:v:1.
 internal fn track_specifier(input: Size, kind: Kind, track: Size) -> Text {
@@ -99,22 +111,28 @@ internal spec fn Label.name(self) -> [u8] {
   match self {
     :track(input, kind, track) =>
       signed_decimal(input) + ":" + letter(kind) + ":" + signed_decimal(track)
-    :exit(position) => "out" + signed_decimal(position)
+    :exit(label) => label.text.bytes
     :inner(kind, number) => letter(kind) + signed_decimal(number)
   }
 }
 
-// No two links share a label. Each entry has its own track's, and no other link has a track's.
-internal spec fn is_labeling(labels: Labels, entries: [Link], exits: [Link]) -> Bool {
+// No two links' labels are spelled alike. Each entry has its own track's, and no other link has a
+// track's. Each exit has the one that was chosen for it.
+internal spec fn is_labeling(
+  labels: Labels,
+  entries: [Link],
+  exits: [Link],
+  exit_labels: [ExitLabel],
+) -> Bool {
   (every link, label in labels {
-    every other, its_label in labels { link == other or label != its_label }
+    every other, its_label in labels { link == other or label.name() != its_label.name() }
   })
     and (every link in entries {
       labels.get(link) is some(label) and is_track(label, link.stream)
     })
     and (every link, label in labels { label is not :track(_, _, _) or entries.has(link) })
     and every position, link in exits {
-      labels.get(link) is some(:exit(number)) and number == position
+      labels.get(link) is some(:exit(label)) and exit_labels.get(position) == label
     }
 }
 
@@ -124,11 +142,11 @@ internal spec fn is_track(label: Label, stream: StreamId) -> Bool {
     and stream.kind == kind
 }
 
-spec fn numbers_below(labels: Labels, exit_count: Int, inner_count: Int) -> Bool {
+spec fn has_only(labels: Labels, exit_labels: [ExitLabel], inner_count: Int) -> Bool {
   every _, label in labels {
     match label {
       :track(_, _, _) => true
-      :exit(position) => position < exit_count
+      :exit(chosen) => exit_labels.has(chosen)
       :inner(_, number) => number < inner_count
     }
   }
@@ -143,9 +161,10 @@ internal proof fn name_is_readable(label: Label) {
   }
 }
 
-// Different labels are spelled differently.
-internal proof fn names_differ(a: Label, b: Label) {
-  claim (a.name() == b.name()) == (a == b)
+// Different labels are spelled differently, except that an exit's may be like an inner one.
+proof fn names_differ(a: Label, b: Label) {
+  claim (a, b) is (:exit(_), :inner(_, _)) | (:inner(_, _), :exit(_))
+    or (a.name() == b.name()) == (a == b)
 
   name_is_readable(a)
   name_is_readable(b)

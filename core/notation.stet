@@ -1,8 +1,9 @@
 // Writes a wired network as text.
 
 import ./chains { hides_both_ends, is_joining, links_in, links_out }
+import ./exit_labels { ExitLabel, are_distinct }
 import ./filter { filter_reads_back }
-import ./labels { Labels, is_labeling, label_links, name_is_readable, names_differ }
+import ./labels { Labels, is_labeling, label_links, name_is_readable }
 import ./reading {
   ParsedChain, ParsedFilter, ends_token, is_plain, plain_run_ends, read_chains, read_filters,
   read_graph, read_labels, read_specifier,
@@ -11,17 +12,16 @@ import ./wiring { Link, Step, Wiring }
 
 part proofs/notation
 
-internal fn write(take wiring: Wiring) -> Text {
+internal fn write(take wiring: Wiring, exit_labels: [ExitLabel]) -> Text {
   proved require wiring.is_sound()
   proved require every link in wiring.exits { link.stream.source is :pad(_, _) }
+  proved require exit_labels.size == wiring.exits.size and are_distinct(exit_labels)
 
-  claim spells(result, old wiring)
-  claim every label: List<u8> {
-    uses_once(result, label, exits_named(label, old wiring.exits.size))
-  }
+  claim spells(result, old wiring, exit_labels)
+  claim every label: List<u8> { uses_once(result, label, exits_named(label, exit_labels)) }
 
   joined = chains.join(take wiring.steps)
-  given = label_links(wiring.entries, joined, wiring.exits)
+  given = label_links(wiring.entries, joined, wiring.exits, exit_labels)
   prove every chain in joined { is_labeled(chain, given) } by {
     chain_is_labeled(chain, old wiring, joined, given)
   }
@@ -37,11 +37,9 @@ internal fn write(take wiring: Wiring) -> Text {
   proof graph_reads_back(joined, given)
 
   // These are the chains and labels that `spells` asks for.
-  prove spells_as(text, old wiring, joined, given)
-  prove every label: List<u8> {
-    uses_once(text, label, exits_named(label, old wiring.exits.size))
-  } by {
-    label_is_used_once(text, old wiring, joined, given, label)
+  prove spells_as(text, old wiring, exit_labels, joined, given)
+  prove every label: List<u8> { uses_once(text, label, exits_named(label, exit_labels)) } by {
+    label_is_used_once(text, old wiring, exit_labels, joined, given, label)
   }
 
   text
@@ -73,9 +71,9 @@ fn add_labels(edit text: Text, links: [Link], given: Labels) {
 }
 
 // FFmpeg reads the text as exactly the wiring's steps, joined into chains and labeled.
-internal spec fn spells(text: [u8], wiring: Wiring) -> Bool {
+internal spec fn spells(text: [u8], wiring: Wiring, exit_labels: [ExitLabel]) -> Bool {
   any joined: List<List<Step>> {
-    any given: Labels { spells_as(text, wiring, joined, given) }
+    any given: Labels { spells_as(text, wiring, exit_labels, joined, given) }
   }
 }
 
@@ -88,15 +86,20 @@ internal spec fn uses_once(text: [u8], label: [u8], maps: Int) -> Bool {
   consumed <= 1 and produced == if read_specifier(label) is none { consumed } else { 0 }
 }
 
-// How many of the first `count` exits have this label.
-internal spec fn exits_named(label: [u8], count: Int) -> Int {
-  if count <= 0 { return 0 }
-  exits_named(label, count - 1) + Int(label == "out" + signed_decimal(count - 1))
+// How many of the exits have this label.
+internal spec fn exits_named(label: [u8], exit_labels: [ExitLabel]) -> Int {
+  exit_labels.count(chosen => chosen.text == label)
 }
 
-spec fn spells_as(text: [u8], wiring: Wiring, joined: [List<Step>], given: Labels) -> Bool {
+spec fn spells_as(
+  text: [u8],
+  wiring: Wiring,
+  exit_labels: [ExitLabel],
+  joined: [List<Step>],
+  given: Labels,
+) -> Bool {
   is_joining(joined, wiring.steps)
-    and is_labeling(given, wiring.entries, wiring.exits)
+    and is_labeling(given, wiring.entries, wiring.exits, exit_labels)
     and (every chain in joined { is_labeled(chain, given) })
     and read_graph(text) == parsed_chains(joined, given)
 }

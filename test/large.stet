@@ -10,7 +10,7 @@ fn long_chain() -> Bool {
   var stream = graph.add_input("clip.mp4").video()
   for _ in 0..size { stream = graph.apply(Filter.video("hflip"), [stream]) }
   graph.add_output("picture", stream)
-  graph.build().text == "[0:v:0]{"hflip,".repeat(size - 1)}hflip[out0]"
+  graph.build().text == "[0:v:0]{"hflip,".repeat(size - 1)}hflip[picture]"
 }
 
 fn wide_splitter() -> Bool {
@@ -29,7 +29,7 @@ fn many_files() -> Bool {
   }
 
   built = graph.build()
-  built.text.ends_with(";[{size - 1}:v:0]hflip[out{size - 1}]")
+  built.text.ends_with(";[{size - 1}:v:0]hflip[{size - 1}]")
     and built.arguments().size == 4 * size + 2
 }
 

@@ -17,9 +17,9 @@ test "a filter's inputs are written in their declared order" {
     "-i",
     "clip.mp4",
     "-filter_complex",
-    `[1:v:0][0:v:0]overlay=x=max(W-w\,0)[out0]`,
+    `[1:v:0][0:v:0]overlay=x=max(W-w\,0)[picture]`,
     "-map",
-    "[out0]",
+    "[picture]",
   ]
 }
 
@@ -28,8 +28,7 @@ test "a reused track is split" {
   voice = graph.add_input("talk.mkv").audio(1)
   graph.add_output("low", graph.apply(Filter.audio("lowpass"), [voice]))
   graph.add_output("high", graph.apply(Filter.audio("highpass"), [voice]))
-  expect graph.build().text
-    == "[0:a:1]asplit=outputs=2[a0][a1];[a0]lowpass[out0];[a1]highpass[out1]"
+  expect graph.build().text == "[0:a:1]asplit=outputs=2[a0][a1];[a0]lowpass[low];[a1]highpass[high]"
 }
 
 test "an unused output is discarded" {
@@ -37,7 +36,7 @@ test "an unused output is discarded" {
   sound = graph.add_input("song.flac").audio()
   outputs = graph.connect(Filter("ebur128", [:audio], [:video, :audio]), [sound])
   graph.add_output("sound", outputs[1])
-  expect graph.build().text == "[0:a:0]ebur128[v0][out0];[v0]nullsink"
+  expect graph.build().text == "[0:a:0]ebur128[v0][sound];[v0]nullsink"
 }
 
 test "a track that goes out unfiltered stays out of the graph" {
@@ -49,10 +48,10 @@ test "a track that goes out unfiltered stays out of the graph" {
   graph.add_output("mirror", graph.apply(Filter.video("hflip"), [clip.video()]))
   graph.add_output("sound", clip.audio())
   built = graph.build()
-  expect built.text == "[0:v:0]hflip[out0]"
+  expect built.text == "[0:v:0]hflip[mirror]"
   expect built.outputs == [
     OutputMapping { name: "original", kind: :video, selector: "0:v:0" },
-    OutputMapping { name: "mirror", kind: :video, selector: "[out0]" },
+    OutputMapping { name: "mirror", kind: :video, selector: "[mirror]" },
     OutputMapping { name: "sound", kind: :audio, selector: "0:a:0" },
   ]
 }
@@ -91,8 +90,8 @@ test "a file's and a track's numbers are written in full" {
   graph.add_output("sound", disc.audio(9))
 
   built = graph.build()
-  expect built.text == "[12:v:10]hflip[out0]"
-  expect built.outputs.map(output => output.selector) == ["[out0]", "12:a:123", "12:a:9"]
+  expect built.text == "[12:v:10]hflip[picture]"
+  expect built.outputs.map(output => output.selector) == ["[picture]", "12:a:123", "12:a:9"]
   expect built.inputs[12].tracks.map(track => track.specifier) == ["12:v:10", "12:a:9", "12:a:123"]
 }
 

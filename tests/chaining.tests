@@ -7,7 +7,7 @@ test "straight runs are joined, even if they were declared in turns" {
   low = graph.apply(Filter.audio("lowpass"), [clip.audio()])
   graph.add_output("picture", graph.apply(Filter.video("negate"), [flipped]))
   graph.add_output("sound", graph.apply(Filter.audio("loudnorm"), [low]))
-  expect graph.build().text == "[0:v:0]hflip,negate[out0];[0:a:0]lowpass,loudnorm[out1]"
+  expect graph.build().text == "[0:v:0]hflip,negate[picture];[0:a:0]lowpass,loudnorm[sound]"
 }
 
 test "sources, splitters and sinks join chains too" {
@@ -15,7 +15,7 @@ test "sources, splitters and sinks join chains too" {
   tone = graph.apply(Filter("sine", [], [:audio]), [])
   _ = graph.apply(Filter.audio("volumedetect"), [tone])
   graph.add_output("tone", tone)
-  expect graph.build().text == "sine,asplit=outputs=2[a0][out0];[a0]volumedetect,anullsink"
+  expect graph.build().text == "sine,asplit=outputs=2[a0][tone];[a0]volumedetect,anullsink"
 }
 
 test "a filter with two inputs starts a chain, so that they keep their order" {
@@ -25,7 +25,7 @@ test "a filter with two inputs starts a chain, so that they keep their order" {
   flipped = graph.apply(Filter.video("hflip"), [clip.video()])
   marked = graph.apply(Filter("overlay", [:video, :video], [:video]), [flipped, logo.video()])
   graph.add_output("picture", graph.apply(Filter.video("negate"), [marked]))
-  expect graph.build().text == "[0:v:0]hflip[v0];[v0][1:v:0]overlay,negate[out0]"
+  expect graph.build().text == "[0:v:0]hflip[v0];[v0][1:v:0]overlay,negate[picture]"
 }
 
 test "a filter with two outputs ends a chain" {
@@ -34,5 +34,5 @@ test "a filter with two outputs ends a chain" {
   sides = graph.connect(Filter("channelsplit", [:audio], [:audio, :audio]), [sound])
   graph.add_output("left", graph.apply(Filter.audio("areverse"), [sides[0]]))
   graph.add_output("right", sides[1])
-  expect graph.build().text == "[0:a:0]channelsplit[a0][out1];[a0]areverse[out0]"
+  expect graph.build().text == "[0:a:0]channelsplit[a0][right];[a0]areverse[left]"
 }

@@ -114,10 +114,11 @@ fn add_mirror(edit graph: Graph, output_name: Str = "mine") -> Stream {
 
 test "an output with no file is mapped last, even if it has a file's name" {
   var graph = Graph()
-  _ = add_mirror(edit graph, each("mine", "b.mp4"))
+  (name, label) = each(("mine", "mine"), ("b.mp4", "b_mp4"))
+  _ = add_mirror(edit graph, name)
   expect_arguments(graph, [
-    "-i a.mp4 -filter_complex [0:v:0]hflip,split=outputs=2[out0][out1]",
-    "-map [out1] b.mp4 -map [out0]",
+    "-i a.mp4 -filter_complex [0:v:0]hflip,split=outputs=2[{label}][out1]",
+    "-map [out1] b.mp4 -map [{label}]",
   ])
 
   built = graph.build()

@@ -168,36 +168,42 @@ proof fn count_in_chains(joined: [List<Step>], given: Labels, label: [u8], owner
   }
 }
 
-proof fn count_in_exits(exits: [Link], given: Labels, label: [u8], owner: Link?) {
+proof fn count_in_exits(
+  exits: [Link],
+  exit_labels: [ExitLabel],
+  given: Labels,
+  label: [u8],
+  owner: Link?,
+) {
   require is_owner(owner, label, given)
-  require every position, link in exits {
-    given.get(link) is some(:exit(number)) and number == position
+  require exit_labels.size == exits.size and every position, link in exits {
+    given.get(link) is some(:exit(chosen)) and chosen == exit_labels[position]
   }
 
-  claim exits_named(label, exits.size) == count_owner(exits, owner)
+  claim exits_named(label, exit_labels) == count_owner(exits, owner)
 
-  if exits.size > 0 { count_in_exits(exits[..exits.size - 1], given, label, owner) }
+  if exits.size > 0 {
+    count_in_exits(exits[..exits.size - 1], exit_labels[..exits.size - 1], given, label, owner)
+  }
 }
 
 proof fn label_is_used_once(
   text: [u8],
   wiring: Wiring,
+  exit_labels: [ExitLabel],
   joined: [List<Step>],
   given: Labels,
   label: [u8],
 ) {
-  require wiring.is_sound(), spells_as(text, wiring, joined, given)
+  require wiring.is_sound(), spells_as(text, wiring, exit_labels, joined, given)
+  require exit_labels.size == wiring.exits.size
   require every link: Link { hides_both_ends(joined, wiring.steps, link) }
 
-  claim uses_once(text, label, exits_named(label, wiring.exits.size))
+  claim uses_once(text, label, exits_named(label, exit_labels))
 
   spec owner: Link? = given.keys().first_where(link => name_of(link, given) == label)
   if owner is some(link) {
-    prove every other, its_label in given {
-      (name_of(other, given) == label) == (other == link)
-    } by {
-      names_differ(its_label, given[link])
-    }
+    prove every other, its_label in given { (name_of(other, given) == label) == (other == link) }
 
     name_is_readable(given[link])
     prove hides_both_ends(joined, wiring.steps, link)
@@ -212,7 +218,7 @@ proof fn label_is_used_once(
   }
 
   count_in_chains(joined, given, label, owner)
-  count_in_exits(wiring.exits, given, label, owner)
+  count_in_exits(wiring.exits, exit_labels, given, label, owner)
 }
 
 // A link into a chain comes from an input file or out of a chain, and so it has a label.
