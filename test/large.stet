@@ -67,6 +67,26 @@ fn wide_output_file() -> Bool {
     and arguments.last_items(3).join(" ") == "-b:a:{size - 1} 96k all.mka"
 }
 
+// Neither a suffix nor the next free label between filters may be searched for from the start.
+fn clashing_names() -> Bool {
+  var graph = Graph()
+  picture = graph.add_input("clip.mp4").video()
+  for at in 0..size {
+    flipped = graph.apply(Filter.video("hflip"), [picture])
+    graph.add_output(if at % 2 == 0 { "v{at / 2}" } else { "same" }, flipped)
+  }
+
+  text = graph.build().text
+  text.starts_with("[0:v:0]split=outputs={size}[v{size / 2}]")
+    and text.ends_with("hflip[same_{size - 1}]")
+}
+
+fn long_name() -> Bool {
+  var graph = Graph()
+  graph.add_output("é".repeat(50 * size), graph.apply(Filter("sine", [], [:audio]), []))
+  graph.build().text == "sine[{"_".repeat(50 * size)}]"
+}
+
 fn main() {
   if not long_chain() { fail WrongText { shape: "a long chain" } }
   if not wide_splitter() { fail WrongText { shape: "a wide splitter" } }
@@ -74,4 +94,6 @@ fn main() {
   if not long_value() { fail WrongText { shape: "a long value" } }
   if not many_output_files() { fail WrongText { shape: "many output files" } }
   if not wide_output_file() { fail WrongText { shape: "a wide output file" } }
+  if not clashing_names() { fail WrongText { shape: "clashing names" } }
+  if not long_name() { fail WrongText { shape: "a long name" } }
 }

@@ -31,6 +31,7 @@ type Network {
   filters: List<Declared> = [],
   uses: List<Use> = [],
   outputs: List<Signal> = [],
+  output_names: List<Text> = [],
 }
 
 // A pick counts back from the newest stream, so that small ones make straight runs.
@@ -46,13 +47,20 @@ table OptionKey | spelling: Str {
   invalid       | "text=x"
 }
 
+// Most of these would clash with each other, or with a label that the package makes up.
+const output_names: List<Text> = [
+  "", "a", "a_1", "a 1", "a0", "a1", "v0", "v1", "v2", "out0", "out1", "0:v:0", "x];[y",
+]
+
+type OutputName = Int where 0 <= it < output_names.size
+
 type Action =
   | add_input(second_sound: u16)
   | connect(Picks, Kinds, Settings)
   | reuse(filter: u8, pick: u8, Settings)
   | connect_blindly(filter: u8, Picks)
   | offer_foreign_stream
-  | add_output(u8)
+  | add_output(u8, OutputName)
 
 fn Network.perform(edit self, action: Action) {
   match action {
@@ -72,9 +80,10 @@ fn Network.perform(edit self, action: Action) {
       @connect(declared, picks.map(pick => @picked(pick)))
     }
     :offer_foreign_stream => @offer_foreign_stream()
-    :add_output(pick) => {
+    :add_output(pick, name) => {
       edit known = @streams[@picked(pick)]
-      @graph.add_output("output {@outputs.size}", known.stream)
+      @graph.add_output(output_names[name], known.stream)
+      @output_names.push(output_names[name])
       @outputs.push(known.signal)
       known.is_used = true
     }
@@ -260,7 +269,7 @@ fn Network.check(self) {
     }
 
     expect signal == @outputs[at] and output.kind == @outputs[at].kind
-    expect output.name == "output {at}"
+    expect output.name == @output_names[at]
   }
 
   expect tracer.open.is_empty()
@@ -320,7 +329,7 @@ test "so does the text of a large network with long runs" {
 
     network.perform(match rng.below(27) {
       0 => :add_input(u16(rng.below(200)))
-      1 | 2 => :add_output(u8(rng.below(5)))
+      1 | 2 => :add_output(u8(rng.below(5)), rng.below(output_names.size))
       3..=6 => :reuse(u8(rng.below(3)), u8(rng.below(3)), settings)
       7 | 8 => :connect_blindly(u8(rng.below(3)), picks)
       9 => :offer_foreign_stream

@@ -1,4 +1,5 @@
 import filtergraph { FileStream, Filter, Graph, Input, Stream }
+import ./reader
 
 // Each case has one input, and most flip its picture.
 fn flipped_clip() -> (Graph, Input, Stream) {
@@ -121,4 +122,70 @@ test "they skip nothing for a name that only looks like one of them" {
   name = each("a1", "v3", "v01", "V1")
   expect side_by_side(name).build().text
     == "[0:v:0]split=outputs=2[v0][v1];[v0]hflip[v2];[v1][v2]hstack[{name}]"
+}
+
+// The ticket's rule, by bytes. In UTF-8, those from 0x80 to 0xbf continue a code point.
+fn spelled(name: Str) -> Text {
+  var label = ""
+  for byte in name.bytes {
+    if 0x80 <= byte <= 0xbf { continue }
+    label.push_char(if byte.is_letter() or byte.is_digit() { Char(byte) } else { '_' })
+  }
+
+  label
+}
+
+test "any name is accepted, and only changes its own label" (name: Text) {
+  built = picture_and_sound(name, "").build()
+  label = match spelled(name) {
+    "" => "out0"
+    "out1" => "out1_0"
+    else => spelled(name)
+  }
+
+  expect built.text == "[0:v:0]hflip[{label}];[0:a:0]loudnorm[out1]"
+  expect built.outputs[0].name == name and built.outputs[0].selector == "[{label}]"
+}
+
+// Names that are made of these often clash, with each other and with suffixes.
+const pieces: List<Text> = ["out", "v", "0", "1", "2", "_", " "]
+
+type Piece = Int where 0 <= it < pieces.size
+type Pieces = List<Piece> where it.size <= 3
+type Declared = named(Pieces) | repeated | in_file
+
+test "an output only loses its label to one with a better right to it" (outputs: List<Declared>) {
+  var graph = Graph(), name = "v0", wanted = List<Text>(), numbered = List<Text>()
+  picture = graph.add_input("a.mp4").video()
+  for at, output in outputs {
+    stream = graph.apply(Filter.video("f{at}"), [picture])
+    if output is :named(chosen) { name = chosen.map(piece => pieces[piece]).join("") }
+    if output is :in_file {
+      graph.add_output_file("{at}.mp4", [FileStream { stream }])
+    } else {
+      graph.add_output(name, stream)
+    }
+
+    is_numbered = output is :in_file or name.is_empty()
+    wanted.push(if is_numbered { "" } else { spelled(name) })
+    if is_numbered { numbered.push("out{at}") }
+  }
+
+  built = graph.build()
+  filters = reader.parse(built.text)
+  produced = filters.flat_map(filter => filter.output_labels)
+  expect Set.of(produced).size == produced.size
+  for at, output in built.outputs {
+    filter = filters.first_where(it => it.name == "f{at}") else panic("each filter is written")
+    label = filter.output_labels[0]
+    expect output.selector == "[{label}]"
+      and built.arguments().count(it => it == output.selector) == 1
+    if wanted[at].is_empty() {
+      expect label == "out{at}"
+    } else if numbered.has(wanted[at]) or wanted[..at].has(wanted[at]) {
+      expect label.strip_prefix("{wanted[at]}_{at}") is some(rest) and rest == "_".repeat(rest.size)
+    } else {
+      expect label == wanted[at]
+    }
+  }
 }
