@@ -8,6 +8,11 @@ internal type ExitLabel { pub readonly text: Text }
 internal fn label_exits(names: [Text]) -> List<ExitLabel> {
   claim result.size == names.size and are_distinct(result)
 
+  // Numbers alone can't clash, so a graph whose outputs all belong to files needs no table.
+  if names.all(name => name.is_empty()) {
+    return List.filled_by(names.size, at => ExitLabel { text: wanted_label("", at) })
+  }
+
   wanted = List.filled_by(names.size, at => wanted_label(names[at], at))
 
   // Every label that's wanted gets its owner before any suffix is tried, so that a suffix can't

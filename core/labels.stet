@@ -50,7 +50,8 @@ internal fn label_links(
     labels[link] = :exit(exit_labels[position])
   }
 
-  taken = Set.of(exit_labels.map(label => label.text))
+  // Only a label that starts like an inner one can clash with one.
+  taken = Set.of(exit_labels.filter(label => label.text[0] is 'v' | 'a').map(label => label.text))
   var inner_count: Size = 0
   for done, chain in chains {
     invariant is_labeling(labels, entries, exits, exit_labels)
@@ -68,7 +69,7 @@ internal fn label_links(
       }
 
       if labels.has(link) { continue }
-      while taken.has(inner_name(link.stream.kind, inner_count)) { inner_count += 1 }
+      while taken.has("{letter(link.stream.kind)}{inner_count}") { inner_count += 1 }
       labels[link] = :inner(link.stream.kind, inner_count)
       inner_count += 1
     }
@@ -84,11 +85,9 @@ internal fn Label.notation(self) -> Text {
   match self {
     :track(input, kind, track) => "[{track_specifier(input, kind, track)}]"
     :exit(label) => "[{label.text}]"
-    :inner(kind, number) => "[{inner_name(kind, number)}]"
+    :inner(kind, number) => "[{letter(kind)}{number}]"
   }
 }
-
-fn inner_name(kind: Kind, number: Size) -> Text { "{letter(kind)}{number}" }
 
 // Returns FFmpeg's name for one of an input file's streams, such as 0:v:1.
 internal fn track_specifier(input: Size, kind: Kind, track: Size) -> Text {
