@@ -7,6 +7,7 @@ internal type ExitLabel { pub readonly text: Text }
 // Returns a different label for each exit. One whose name is empty goes by its position.
 internal fn label_exits(names: [Text]) -> List<ExitLabel> {
   claim result.size == names.size and are_distinct(result)
+  claim every at, label in result { suits(label.text, names, at) }
 
   // Numbers alone can't clash, so a graph whose outputs all belong to files needs no table.
   if names.all(name => name.is_empty()) {
@@ -15,19 +16,43 @@ internal fn label_exits(names: [Text]) -> List<ExitLabel> {
 
   wanted = List.filled_by(names.size, at => wanted_label(names[at], at))
 
+  prove every at, label in wanted { label == ideal_label(names, at) and is_word(label) }
+
   // Every label that's wanted gets its owner before any suffix is tried, so that a suffix can't
   // take a later exit's name. An exit with no name comes before any that's named like its label.
   var owners = Map<Text, Size>()
   for at, label in wanted {
+    invariant every text, owner in owners { owner < at and wanted[owner] == text }
+    invariant every other in 0..at {
+      owners.get(wanted[other]) is some(owner)
+        and (owner == other or comes_first(names, owner, other))
+    }
+
     if names[at].is_empty() or not owners.has(label) { owners[label] = at }
   }
 
   var labels = List<ExitLabel>()
+  spec first_owners = owners
+  prove every at, label in wanted {
+    owners.has(label) and (owners[label] != at) == gives_way(names, at)
+  }
+
   for at, label in wanted {
+    invariant every text, owner in first_owners { owners.get(text) == owner }
+    invariant labels.size == at and every done, chosen in labels {
+      owners.get(chosen.text) == done and suits(chosen.text, names, done)
+    }
+
     var text = copy label
     if owners.get(label) != at {
       text.add("_{at}")
-      while owners.has(text) { text.push('_') }
+      while owners.has(text) {
+        invariant is_word(text) and text.starts_with(label + "_" + signed_decimal(at))
+        decreases owners.keys().count(other => other.size >= text.size)
+
+        text.push('_')
+      }
+
       owners[text] = at
     }
 
@@ -38,6 +63,9 @@ internal fn label_exits(names: [Text]) -> List<ExitLabel> {
 }
 
 fn wanted_label(name: Str, position: Size) -> Text {
+  claim result == if name.is_empty() { "out" + signed_decimal(position) } else { spelling(name) }
+  claim is_word(result)
+
   if name.is_empty() { return "out{position}" }
 
   var label = ""
@@ -46,6 +74,37 @@ fn wanted_label(name: Str, position: Size) -> Text {
   }
 
   label
+}
+
+// An exit has its ideal label unless another has a better right to it, and then it has a suffix.
+internal spec fn suits(label: [u8], names: [Text], at: Int) -> Bool {
+  ideal = ideal_label(names, at)
+  if gives_way(names, at) {
+    label.starts_with(ideal + "_" + signed_decimal(at))
+  } else {
+    label == ideal
+  }
+}
+
+spec fn ideal_label(names: [Text], at: Int) -> [u8] {
+  name = names.get(at) else return []
+  if name.is_empty() { "out" + signed_decimal(at) } else { spelling(name) }
+}
+
+internal spec fn spelling(name: [u8]) -> List<u8> {
+  utf8_chars(name)
+    .map(point => if point is 65..=90 | 97..=122 | 48..=57 | 95 { u8(point) } else { '_' })
+}
+
+spec fn gives_way(names: [Text], at: Int) -> Bool {
+  any other in 0..names.size {
+    ideal_label(names, other) == ideal_label(names, at) and comes_first(names, other, at)
+  }
+}
+
+// An exit with no name never gives way. One with a name does, to any that's earlier or has none.
+spec fn comes_first(names: [Text], first: Int, second: Int) -> Bool {
+  names.get(second) != "" and (first < second or names.get(first) == "")
 }
 
 internal spec fn are_distinct(labels: [ExitLabel]) -> Bool {

@@ -5,7 +5,7 @@ import ./built {
   is_partition, outputs_are_mapped_once,
 }
 import ./command_options { CommandOption }
-import ./exit_labels { ExitLabel, label_exits }
+import ./exit_labels { ExitLabel, are_distinct, label_exits, spelling, suits }
 import ./filter { Filter }
 import ./labels { Label, track_specifier }
 import ./network { ConnectError, Fingerprint, Input, Node, Stream, StreamId, file_fingerprint }
@@ -236,6 +236,15 @@ pub fn Graph.build(self) -> Built {
     )
   }
 
+  // A filter's output is labeled by its name or its number, as the rule says.
+  claim every at, output in @outputs {
+    if output.stream.source is :pad(_, _) {
+      follows_label_rule(result.outputs[at].selector, @outputs, at)
+    }
+  } by {
+    label_follows_rule(result.outputs[at].selector, @outputs, at, chosen)
+  }
+
   exit_labels = @exit_labels()
 
   // A track that goes out unfiltered stays out of the graph, so that FFmpeg can copy it without
@@ -278,6 +287,9 @@ pub fn Graph.build(self) -> Built {
 
 // A file's streams all have its name, so they go by their numbers, like an output with no name.
 fn Graph.exit_labels(self) -> List<ExitLabel> {
+  claim result.size == exit_streams(@outputs).size and are_distinct(result)
+  claim every at, label in result { suits(label.text, exit_names(@outputs), at) }
+
   filtered = @outputs.filter(output => output.stream.source is :pad(_, _))
   label_exits(filtered.map(output => if output.is_in_file { "" } else { output.name }))
 }
@@ -440,6 +452,13 @@ spec fn exit_streams(outputs: [Output]) -> List<StreamId> {
   outputs.map(output => output.stream).filter(stream => stream.source is :pad(_, _))
 }
 
+// The names that those outputs may be labeled by.
+spec fn exit_names(outputs: [Output]) -> List<Text> {
+  outputs
+    .filter(output => output.stream.source is :pad(_, _))
+    .map(output => if output.is_in_file { "" } else { output.name })
+}
+
 // A track is selected by its specifier, and a filter's stream by its exit's label.
 spec fn selects(selector: [u8], stream: StreamId, label: ExitLabel?) -> Bool {
   match stream.source {
@@ -447,6 +466,20 @@ spec fn selects(selector: [u8], stream: StreamId, label: ExitLabel?) -> Bool {
       == Specifier { input, kind: stream.kind, track }
     :pad(_, _) => label is some(chosen) and selector == "[" + chosen.text + "]"
   }
+}
+
+// A file's stream, or an output with no name, goes by its number. Any other goes by its name, which
+// has a suffix just if another output has a better right to that label.
+spec fn follows_label_rule(selector: [u8], outputs: [Output], at: Int) -> Bool {
+  output = outputs.get(at) else return false
+  number = exit_streams(outputs[..at]).size
+  if output.is_in_file or output.name.is_empty() {
+    return selector == "[out" + signed_decimal(number) + "]"
+  }
+
+  selector.size >= 2
+    and selector.starts_with("[" + spelling(output.name))
+    and suits(selector[1..selector.size - 1], exit_names(outputs), number)
 }
 
 spec fn maps_of(outputs: [OutputMapping], label: [u8]) -> Int {
@@ -470,4 +503,21 @@ proof fn files_partition(files: [OutputFile], mappings: [FileMapping], outputs: 
     prove all_outputs(mappings) == all_outputs(earlier) + own
     prove every output in all_outputs(earlier) { output.position < last.first_output }
   }
+}
+
+proof fn label_follows_rule(selector: [u8], outputs: [Output], at: Int, chosen: [ExitLabel]) {
+  require 0 <= at < outputs.size and outputs[at].stream.source is :pad(_, _)
+  require every number, label in chosen { suits(label.text, exit_names(outputs), number) }
+  require selects(selector, outputs[at].stream, chosen.get(exit_streams(outputs[..at]).size))
+
+  claim follows_label_rule(selector, outputs, at)
+
+  spec output = outputs[at]
+  spec number = exit_streams(outputs[..at]).size
+  prove outputs == outputs[..at] + [output] + outputs[at + 1..]
+  prove exit_names(outputs[..at]).size == number
+  prove exit_names(outputs)
+    == exit_names(outputs[..at]) + exit_names([output]) + exit_names(outputs[at + 1..])
+  prove exit_names(outputs).get(number) == if output.is_in_file { "" } else { output.name }
+  prove selector[1..selector.size - 1] == chosen[number].text
 }

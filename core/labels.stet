@@ -69,7 +69,26 @@ internal fn label_links(
       }
 
       if labels.has(link) { continue }
-      while taken.has("{letter(link.stream.kind)}{inner_count}") { inner_count += 1 }
+
+      // Each of the exits' labels is skipped at most once, so the loop ends.
+      spec first_tried = inner_count
+      spec var unskipped = taken.keys()
+      while taken.has("{letter(link.stream.kind)}{inner_count}") {
+        invariant inner_count >= first_tried and every number: Int {
+          if number >= inner_count
+              and taken.keys()
+                .any(text => text == letter(link.stream.kind) + signed_decimal(number)) {
+            unskipped.any(text => text == letter(link.stream.kind) + signed_decimal(number))
+          }
+        }
+
+        decreases unskipped.size
+
+        spec unskipped =
+          unskipped.filter(text => text != letter(link.stream.kind) + signed_decimal(inner_count))
+        inner_count += 1
+      }
+
       labels[link] = :inner(link.stream.kind, inner_count)
       inner_count += 1
     }
@@ -158,13 +177,4 @@ internal proof fn name_is_readable(label: Label) {
     :track(input, kind, track) => some(Specifier { input, kind, track })
     :exit(_) | :inner(_, _) => none
   }
-}
-
-// Different labels are spelled differently, except that an exit's may be like an inner one.
-proof fn names_differ(a: Label, b: Label) {
-  claim (a, b) is (:exit(_), :inner(_, _)) | (:inner(_, _), :exit(_))
-    or (a.name() == b.name()) == (a == b)
-
-  name_is_readable(a)
-  name_is_readable(b)
 }
