@@ -516,8 +516,4 @@ proof fn label_follows_rule(selector: [u8], outputs: [Output], at: Int, chosen: 
   spec number = exit_streams(outputs[..at]).size
   prove outputs == outputs[..at] + [output] + outputs[at + 1..]
   prove exit_names(outputs[..at]).size == number
-  prove exit_names(outputs)
-    == exit_names(outputs[..at]) + exit_names([output]) + exit_names(outputs[at + 1..])
-  prove exit_names(outputs).get(number) == if output.is_in_file { "" } else { output.name }
-  prove selector[1..selector.size - 1] == chosen[number].text
 }

@@ -203,8 +203,6 @@ proof fn label_is_used_once(
 
   spec owner: Link? = given.keys().first_where(link => name_of(link, given) == label)
   if owner is some(link) {
-    prove every other, its_label in given { (name_of(other, given) == label) == (other == link) }
-
     name_is_readable(given[link])
     prove hides_both_ends(joined, wiring.steps, link)
     prove wiring.entries.has(link) == (read_specifier(label) is not none)
