@@ -18,7 +18,7 @@
 ## Other rules
 - The outputs that come from filters are numbered from 0, in order, whether or not their labels show it. One that belongs to a file, or has an empty name, is always labeled `outN`.
 - Any other output from a filter is labeled by its name. ASCII letters, digits and `_` are kept, with their case, and each other code point becomes one `_`. The result reports the name as it was given.
-- If that label is an earlier output's name, spelled in the same way, or is an `outN` that's in use as above, it gets `_N` added, with the output's own number. Then it gets more `_`s for as long as that's another output's label, so a suffix never costs another output its name.
+- If an earlier one's name gives the same label, or it's an `outN` that's in use as above, it gets `_N` added, with the output's own number. Then it gets more `_`s for as long as that's another output's label, so a suffix never costs another output its name.
 - The labels between filters are `vN` and `aN`, numbered together from 0. They skip a number if the label would be an output's.
 - A file's track is split like any other stream if filters read it more than once. An unused track needs no sink.
 - A track that's an output as it stands is mapped directly, and not through the graph, so FFmpeg can copy it.

@@ -28,12 +28,25 @@ fn main() {
 That prints:
 
 ```
-[0:v:0]split=outputs=2[v0][v1];[v0]hflip,drawtext=text=Take 2\\: mirrored[v2];[v1][v2]hstack[out0]
-picture: -map [out0]
+[0:v:0]split=outputs=2[v0][v1];[v0]hflip,drawtext=text=Take 2\\: mirrored[v2];[v1][v2]hstack[picture]
+picture: -map [picture]
 sound: -map 0:a:0
 ```
 
 demo/main.stet is a longer example, which prints a whole command for a shell.
+
+## Labels
+An output that comes from a filter is labeled by its name, in the text, its selector and its `-map`. ASCII letters, digits and `_` are kept, and each other code point becomes one `_`.
+
+| Output | Selector |
+|-|-|
+| `picture` | `[picture]` |
+| `Main mix (fr)` | `[Main_mix__fr_]` |
+| One with an empty name, or an output file's stream | `[out2]`, by its number among all the outputs that come from filters |
+| A second one called `picture` | `[picture_3]`, with its number |
+| A track that goes out unfiltered | Its specifier, such as `0:a:0` |
+
+No two links can share a label. So a name also gets a suffix if it's spelled like an earlier one, as `a b` and `a-b` are, or like an `outN` that's in use. The labels between filters skip an output's, such as `v0`. NOTES.md has the exact rules. In a program, take a label from the output's `selector`, and don't work it out.
 
 ## A whole command
 This job trims its input and writes two renditions, which share one sound.
@@ -89,7 +102,7 @@ graph.add_output_file("-", [FileStream { stream: measured }], [CommandOption("f"
 | `graph.add_input(name, options)` | Declares the next input file. The options may be left out. Its streams are `input.video()` and `input.audio()`, or `input.audio(1)` for the second, and so on. |
 | `graph.apply(filter, streams)` | Connects a filter that has one output, and returns that stream. |
 | `graph.connect(filter, streams)` | Connects any filter, and returns a list of its outputs. |
-| `graph.add_output(name, stream)` | Declares the next output, which belongs to no file. |
+| `graph.add_output(name, stream)` | Declares the next output, which belongs to no file. Any name is accepted. |
 | `graph.add_output_file(name, streams, options)` | Declares the next output file. Each stream is a `FileStream { stream, options }`, and becomes the next output, named after the file. Both kinds of options may be left out. |
 | `graph.build()` | Returns the graph's `text`, its `inputs` (each file's name and the tracks that are used), its `outputs` (each one's name, kind and `-map` selector) and its `files` (each one's name, options and own outputs). `input_options` has a list for each input, or is empty if none has any. |
 | `built.arguments()` | Returns the arguments as a list: the inputs, the text, each output file, and last the `-map`s of outputs that belong to no file. After those, add a file of your own. |
@@ -117,6 +130,7 @@ The proofs run from each call to the text and the mappings that `build` returns,
 - **Each label in the text is produced once and consumed once,** by a filter or by an output's selector. The text reads each track at most once, and only if you used it.
 - **The text has your filters and connections, and no others.** Each use of a filter appears once, with its name and options, and gets the streams that you connected to it, in their order. Anything else is a splitter or a sink whose name and count suit its links. So no name or value can add a filter, an option or a connection.
 - **The mappings fit the text.** Inputs and outputs are listed in the order that they were declared, and each output's selector leads to its stream. Each input lists exactly the tracks that are used, and a specifier names its track's file, kind and number.
+- **An output is labeled by its name,** spelled as under "Labels", and the text, its selector and its `-map` agree. It gets a suffix, which starts with `_` and its number, exactly when an earlier output's name is spelled alike, or an `outN` that's in use is. A file's stream from a filter, or such an output with no name, is always `outN`.
 - **Each output file gets your streams, in your order.** The arguments are every input, then the text if there is any, then each file, and then the outputs that belong to none. Each output has exactly one `-map`, and there are no others.
 - **A command option lands where you put it.** It's written with its own input, file or stream, in order and with its value unchanged, and a stream's specifier picks that stream and no other in the file. If just the options that take a value have one, FFmpeg reads the arguments as exactly those options and files. So no name or value can add an option, a file or a stream.
 - **A filter's stream isn't copied.** The last `c` or `codec` that applies to it is never `copy`.
@@ -134,8 +148,8 @@ The proofs run from each call to the text and the mappings that `build` returns,
 - That another graph's stream is never taken for a different one. The check compares 64-bit hashes, so it catches mistakes, but someone could construct two streams that it confuses.
 - How floats and durations are spelled, and that they're accepted. That their spelling then reaches the filter or the arguments is proved.
 - That the text is no longer than it needs to be: every straight run is joined, and there's no needless splitter or sink.
-- The order of an input's tracks, how labels are numbered, and which error and message a refusal has.
+- The order of an input's tracks, how the labels between filters are numbered, how a suffix ends, and which error and message a refusal has.
 - That programs written before there were output files still compile. One kind doesn't: a pattern that takes a whole `Built` apart now needs a `..`.
-- Size. test/large.stet builds graphs of 200,000 filters, output files or streams in one file, in under a second each.
+- Size. test/large.stet builds graphs of 200,000 filters, output files, streams in one file or outputs whose names clash, in under a second each.
 
 The tests also cover much of what's proved, by other means. They declare generated networks and commands, with options, reused filters and refused calls, read the text and the arguments back with readers of their own, and compare those with what was declared.
