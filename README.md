@@ -130,7 +130,7 @@ The proofs run from each call to the text and the mappings that `build` returns,
 - **Each label in the text is produced once and consumed once,** by a filter or by an output's selector. The text reads each track at most once, and only if you used it.
 - **The text has your filters and connections, and no others.** Each use of a filter appears once, with its name and options, and gets the streams that you connected to it, in their order. Anything else is a splitter or a sink whose name and count suit its links. So no name or value can add a filter, an option or a connection.
 - **The mappings fit the text.** Inputs and outputs are listed in the order that they were declared, and each output's selector leads to its stream. Each input lists exactly the tracks that are used, and a specifier names its track's file, kind and number.
-- **An output is labeled by its name,** spelled as under "Labels", and the text, its selector and its `-map` agree. It gets a suffix, which starts with `_` and its number, exactly when an earlier output's name is spelled alike, or an `outN` that's in use is. A file's stream from a filter, or such an output with no name, is always `outN`.
+- **An output from a filter is labeled by its name,** spelled as under "Labels", and the text, its selector and its `-map` agree. It gets a suffix, which starts with `_` and its number, exactly when an earlier such output's name gives the same label, or that label is an `outN` that's in use. One that belongs to a file, or has no name, is always `outN`.
 - **Each output file gets your streams, in your order.** The arguments are every input, then the text if there is any, then each file, and then the outputs that belong to none. Each output has exactly one `-map`, and there are no others.
 - **A command option lands where you put it.** It's written with its own input, file or stream, in order and with its value unchanged, and a stream's specifier picks that stream and no other in the file. If just the options that take a value have one, FFmpeg reads the arguments as exactly those options and files. So no name or value can add an option, a file or a stream.
 - **A filter's stream isn't copied.** The last `c` or `codec` that applies to it is never `copy`.
