@@ -117,36 +117,38 @@ A call fails with a `BadFilterName`, an `OptionError`, a `CommandOptionError`, a
 - **Give the text an output.** One with none, such as `[0:a:0]volumedetect,anullsink`, builds, but FFmpeg 7 is believed to refuse it. And with no `-map` at all, FFmpeg chooses streams itself. To measure, use the file `-`, as above.
 - **A filter may give its own meaning to the value that it receives.** For instance, `drawtext` expands `%` and `\` unless `expansion` is `none`.
 - **Set an option by just one of its names.** The package doesn't know that `w` and `width` are one option, so it writes both, and FFmpeg keeps the one that's later in the text.
-- **An input's name is passed to `-i` as it stands.** FFmpeg takes `12:30.mp4` or `concat:a|b` for a URL, and `-` for standard input. Put `file:` before a path that you didn't choose.
+- **A file's name is passed as it stands, for an input or an output.** FFmpeg takes `12:30.mp4`, `concat:a|b` or `tee:a|b` for a URL, and `-` for standard input or output. Put `file:` before a path that you didn't choose, and see that an input's name has no NUL.
+- **Give each output file a path of its own.** Names are compared as they're spelled, so `b.mp4` and `./b.mp4` are both accepted, and so is an input's name.
 - **Use a stream with its own graph,** or with a copy that was made after the stream was. Any other graph refuses it, unless it has the same stream in the same position, made by the same filters from files with the same names and options.
 - **The text and the arguments aren't quoted for a shell.** Pass them to FFmpeg directly, or quote each with `shlex.quote`, as the demo does.
 
 ## What's proved
-The proofs run from each call to the text and the mappings that `build` returns, and on to the arguments. What they say of the text and the arguments goes by the definitions of FFmpeg's reading in core/reading.stet and core/command_reading.stet.
+The proofs cover each call, the text and the mappings that `build` returns, and the arguments. They rely on a description of how FFmpeg reads those, in core/reading.stet and core/command_reading.stet.
 
 - **Each call does just what it says.** `add_input`, `add_output`, `add_output_file`, `connect` and `apply` add what they're given, and leave the rest of the graph alone. A call that's refused changes nothing.
 - **A graph accepts its own streams,** however many calls later they're used.
-- **Sound and pictures aren't mixed up.** `connect` succeeds exactly when each of the filter's inputs gets one of the graph's streams of its declared kind, and so does `apply` for a filter with one output. In the text, every filter, splitter and sink is connected to the kinds that it takes.
+- **Sound and pictures aren't mixed up.** `connect` succeeds exactly when each of the filter's inputs gets one of the graph's streams, of the kind that you declared. So does `apply`, for a filter with one output. In the text, every filter, splitter and sink is connected to the kinds that it takes.
 - **Each label in the text is produced once and consumed once,** by a filter or by an output's selector. The text reads each track at most once, and only if you used it.
-- **The text has your filters and connections, and no others.** Each use of a filter appears once, with its name and options, and gets the streams that you connected to it, in their order. Anything else is a splitter or a sink whose name and count suit its links. So no name or value can add a filter, an option or a connection.
+- **The text has your filters and connections, and no others.** Each use of a filter appears once, with its name and options, and gets the streams that you connected to it, in their order. Anything else is a splitter or a sink, of the right kind and size. So no name or value can add a filter, an option or a connection.
 - **The mappings fit the text.** Inputs and outputs are listed in the order that they were declared, and each output's selector leads to its stream. Each input lists exactly the tracks that are used, and a specifier names its track's file, kind and number.
-- **An output from a filter is labeled by its name,** spelled as under "Labels", and the text, its selector and its `-map` agree. It gets a suffix, which starts with `_` and its number, exactly when an earlier such output's name gives the same label, or that label is an `outN` that's in use. One that belongs to a file, or has no name, is always `outN`.
+- **An output from a filter is labeled by its name,** as "Labels" describes, or as `outN` if it belongs to a file or has no name. A name gets a suffix exactly when an earlier output that's labeled by name would get the same label, or the label is an `outN` that's in use. The label is the same in the text, the selector and the `-map`.
 - **Each output file gets your streams, in your order.** The arguments are every input, then the text if there is any, then each file, and then the outputs that belong to none. Each output has exactly one `-map`, and there are no others.
-- **A command option lands where you put it.** It's written with its own input, file or stream, in order and with its value unchanged, and a stream's specifier picks that stream and no other in the file. If just the options that take a value have one, FFmpeg reads the arguments as exactly those options and files. So no name or value can add an option, a file or a stream.
-- **A filter's stream isn't copied.** The last `c` or `codec` that applies to it is never `copy`.
-- **Just the valid files are accepted.** `add_output_file` succeeds exactly when the rules in NOTES.md allow it, and no two files have the same name, unless that's `-`.
+- **A command option is written where you put it,** with its own input, file or stream, in order and with its value unchanged. The specifier on a stream's option, such as `:a:1`, names that stream and no other in the file.
+- **No name or value is read as an extra option, file or `-map`,** as long as you give a value to just the options that take one.
+- **In an output file, a filter's stream never has `copy` as its last `c` or `codec`.**
+- **Just the valid files are accepted.** `add_output_file` succeeds exactly when the rules in NOTES.md allow it. No two output files' names are spelled the same, except for `-`.
 - **Options survive.** A text that's set reaches its filter as it was given, an integer in decimal, and a flag as 1 or 0. Setting an option replaces only the one with exactly that key, and each keeps its place.
-- **Just the valid names are accepted.** A filter's name is accepted exactly when it follows the rule in NOTES.md. An option with a text, an integer or a flag is accepted exactly when its key does, and its value has no NUL. So is a command option with one of those, or with no value.
+- **Just the valid names are accepted.** A filter's name is accepted exactly when it follows the rule in NOTES.md. A filter's option or a command option is accepted exactly when its key follows the rule there, and its value has no NUL. With a float or a duration, that's only tested.
 - **No index or lookup can fail.**
 
 ## Where the proofs stop
-- Nothing has been run through FFmpeg itself. Both the definitions and the tests' readers were written from knowledge of its parser, so a mistake about FFmpeg could be in both.
-- They take your declarations as true. See "What's up to you".
+- Nothing has been run through FFmpeg itself. Both that description and the tests' readers were written from knowledge of its parser, so a mistake about FFmpeg could be in both.
+- They take your declarations as true, and say nothing of what FFmpeg does with a name or an option once it has read it. So an output called `tee:a|b` can still write two files, `b.mp4` and `./b.mp4` can be one file, and `vcodec` can still ask for a copy. See "What's up to you".
 - They cover the calls that return. Four conditions that only a bug in the package could break are checked at run time, by a `panic`: an escaped text is still valid UTF-8, a splitter's count is a valid option, a stream's count of readers fits in a `Size`, and each link that enters the graph comes from a file. One counter is checked for overflow too.
 
 ## What's only tested
-- That another graph's stream is never taken for a different one. The check compares 64-bit hashes, so it catches mistakes, but someone could construct two streams that it confuses.
-- How floats and durations are spelled, and that they're accepted. That their spelling then reaches the filter or the arguments is proved.
+- Telling another graph's stream from your own. Wherever a rule above says that a call takes just the graph's streams, it relies on this check. It compares 64-bit hashes, so it catches mistakes, but it's easy to make up a file name that fools it.
+- How floats and durations are spelled. It's proved that the spelling then reaches the filter or the arguments.
 - That the text is no longer than it needs to be: every straight run is joined, and there's no needless splitter or sink.
 - The order of an input's tracks, how the labels between filters are numbered, how a suffix ends, and which error and message a refusal has.
 - That programs written before there were output files still compile. One kind doesn't: a pattern that takes a whole `Built` apart now needs a `..`.
