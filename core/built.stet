@@ -52,6 +52,13 @@ pub fn Built.arguments(self) -> List<Text> {
     arguments_read_back(self, bare_keys)
   }
 
+  // Each output has one -map, however the caller has edited those that belong to no file.
+  claim every selector: List<u8> {
+    if @lists_files_streams() {
+      count_maps(@items(), selector) == @outputs.count(output => output.selector == selector)
+    }
+  }
+
   var arguments = List<Text>()
   for at, input in @inputs {
     invariant arguments == written(@input_items(at))
@@ -128,6 +135,15 @@ fn flag(key: Str, stream: Str?) -> Text {
 // This is true of whatever `build` returns, but a caller can write a result of its own.
 internal spec fn Built.has_valid_names(self) -> Bool {
   every file in @files { is_valid_file_name(file.name) }
+}
+
+// The files' streams are all among the outputs, wherever they are now, and no two were one output.
+spec fn Built.lists_files_streams(self) -> Bool {
+  filed = all_outputs(@files)
+  every stream in filed {
+    uses_of(filed, stream.position) == 1
+      and filed.count(other => other.mapping == stream.mapping) <= @outputs.count_of(stream.mapping)
+  }
 }
 
 // The options that have a value are just those that FFmpeg expects one for.

@@ -47,3 +47,95 @@ test "in an unedited result, an output that's just like a file's stream keeps it
   expect alike(false).arguments().join(" ") == "-i a.mp4 -map 0:v:0 b.mp4 -map 0:v:0 -map 0:a:0"
   expect alike(true).arguments().join(" ") == "-i a.mp4 -map 0:v:0 b.mp4 -map 0:a:0 -map 0:v:0"
 }
+
+// There are few names and streams, so that an output is often just like a file's stream.
+type Name = Int where 0 <= it <= 1
+type Pick = Int where 0 <= it <= 2
+type Picks = List<Pick> where 1 <= it.size <= 3
+type Declaration = output(Name, Pick) | file(Picks)
+type Edit = remove(u8) | insert(at: u8, Name, Pick) | move(u8, to: u8)
+
+const names: List<Text> = ["-", "mine"]
+
+// A result, beside a plain record of which outputs belong to a file.
+type Draft { built: Built, is_in_file: List<Bool> }
+
+fn Draft.new(declarations: [Declaration]) -> Draft {
+  var graph = Graph(), is_in_file = List<Bool>()
+  film = graph.add_input("a.mp4")
+  streams = [film.audio(0), film.audio(1), graph.apply(Filter.video("hflip"), [film.video()])]
+  for declaration in declarations {
+    match declaration {
+      :output(name, pick) => {
+        graph.add_output(names[name], streams[pick])
+        is_in_file.push(false)
+      }
+      :file(picks) => {
+        graph.add_output_file("-", picks.map(pick => FileStream { stream: streams[pick] }))
+        is_in_file.grow_by(picks.size, true)
+      }
+    }
+  }
+
+  Draft { built: graph.build(), is_in_file }
+}
+
+fn Draft.perform(edit self, change: Edit) {
+  match change {
+    :remove(pick) => _ = @remove(pick)
+    :insert(at, name, pick) =>
+      @insert(at, OutputMapping { name: names[name], kind: :audio, selector: "0:a:{pick}" })
+    :move(pick, to) => if @remove(pick) is some(output) { @insert(to, output) }
+  }
+}
+
+fn Draft.remove(edit self, pick: u8) -> OutputMapping? {
+  positions = @positions(false)
+  if positions.is_empty() { return none }
+  at = positions[Int(pick) % positions.size]
+  _ = @is_in_file.remove(at)
+  @built.outputs.remove(at)
+}
+
+fn Draft.insert(edit self, place: u8, output: OutputMapping) {
+  at = Int(place) % (@is_in_file.size + 1)
+  @is_in_file.insert(at, false)
+  @built.outputs.insert(at, output)
+}
+
+fn Draft.positions(self, is_in_file: Bool) -> List<Int> {
+  List.filled_by(@is_in_file.size, at => at).filter(at => @is_in_file[at] == is_in_file)
+}
+
+fn Draft.outputs(self, is_in_file: Bool) -> List<OutputMapping> {
+  @positions(is_in_file).map(at => @built.outputs[at])
+}
+
+fn maps(outputs: [OutputMapping]) -> List<Text> {
+  var arguments = List<Text>()
+  for output in outputs { arguments.append(["-map", output.selector]) }
+  arguments
+}
+
+test "after any edits, the outputs that belong to no file are mapped last, and just those" (
+  declarations: List<Declaration>,
+  edits: List<Edit>,
+) {
+  var draft = Draft(declarations)
+  unedited = draft.built.arguments()
+  size = unedited.size - 2 * draft.outputs(false).size
+  expect unedited[size..] == maps(draft.outputs(false))
+
+  for change in edits {
+    draft.perform(change)
+    arguments = draft.built.arguments()
+    expect arguments[..size] == unedited[..size]
+
+    last = draft.outputs(false)
+    if last.any(output => draft.outputs(true).has(output)) {
+      expect arguments[size..].sorted() == maps(last).sorted()
+    } else {
+      expect arguments[size..] == maps(last)
+    }
+  }
+}
