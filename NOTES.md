@@ -1,7 +1,7 @@
 # Notes
 
 ## Open questions
-- Is this how you'd settle two labels that clash? The ticket doesn't say. Two outputs can have one name, `a b` and `a-b` both become `a_b`, and a name can be `out1` or `v0`. Following the ticket there would break rule 1, and no call may be refused. So just in those graphs, an output's label gets a suffix, as in `[picture_1]`, or the labels between filters skip a number. The exact rules are below.
+- Should a caller be able to remove or change a file's own stream in a result's `outputs`? The ticket only names outputs that belong to no file, so such an edit gives the arguments that it always did: whatever is at the stream's `position` gets no last `-map`. That can drop another output, and README.md calls it unsafe.
 
 ## Rules that must always hold
 1. Every internal label is produced once and consumed once, however often I use a stream, and even if I never use it.
@@ -14,6 +14,7 @@
 8. A stream that comes from a filter is never written with `copy` as its `c` or `codec`.
 9. An output's label is spelled the same in the text, in its selector and in the arguments.
 10. `add_output` accepts any name, and building never fails.
+11. Each output has exactly one `-map`, in its own file or at the end, even after I remove, insert or reorder a result's outputs that belong to no file.
 
 ## Other rules
 - The outputs that come from filters are numbered from 0, in order, whether or not their labels show it. One that belongs to a file, or has an empty name, is always labeled `outN`.

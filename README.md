@@ -91,6 +91,15 @@ measured = graph.apply(Filter.audio("volumedetect"), [talk.audio()])
 graph.add_output_file("-", [FileStream { stream: measured }], [CommandOption("f", :text("null"))])
 ```
 
+## Editing a result
+It's safe to remove, insert or reorder the items of `built.outputs` that belong to no file. That changes just their own `-map`s, which come last, in the order listed.
+
+Such an output can have the same name, kind and selector as a file's stream. If every file's stream is still at its `position`, as in an unedited result, the ones there are the files'. Otherwise the first ones that are alike are the files', and the rest are mapped last.
+
+For any other change, build a new graph. In particular:
+- **Leave a file's streams alone,** both in `outputs` and in `files`. If one is missing from `outputs` or differs there, the files' streams go by `position` alone, and the wrong outputs may be mapped last.
+- **An edit doesn't change the text.** FFmpeg needs each of its labels mapped exactly once, so don't remove or repeat an output such as `[picture]` unless you map it yourself. A track such as `0:a:1` can come and go freely.
+
 ## Calls
 
 | Call | What it does |
@@ -133,6 +142,7 @@ The proofs cover each call, the text and the mappings that `build` returns, and 
 - **The mappings fit the text.** Inputs and outputs are listed in the order that they were declared, and each output's selector leads to its stream. Each input lists exactly the tracks that are used, and a specifier names its track's file, kind and number.
 - **An output from a filter is labeled by its name,** as "Labels" describes, or as `outN` if it belongs to a file or has no name. A name gets a suffix exactly when an earlier output that's labeled by name would get the same label, or the label is an `outN` that's in use. The label is the same in the text, the selector and the `-map`.
 - **Each output file gets your streams, in your order.** The arguments are every input, then the text if there is any, then each file, and then the outputs that belong to none. Each output has exactly one `-map`, and there are no others.
+- **An edited result still has one `-map` for each output,** and no others, as long as `files` is unchanged and `outputs` still lists each file's streams. The last `-map`s follow the rule in "Editing a result".
 - **A command option is written where you put it,** with its own input, file or stream, in order and with its value unchanged. The specifier on a stream's option, such as `:a:1`, names that stream and no other in the file.
 - **No name or value is read as an extra option, file or `-map`,** as long as you give a value to just the options that take one.
 - **In an output file, a filter's stream never has `copy` as its last `c` or `codec`.**

@@ -13,7 +13,8 @@ pub data Built {
   text: Text,
   // One for each call of `add_input`, in order, even if nothing reads that file.
   inputs: List<InputMapping>,
-  // One for each call of `add_output` and each stream of an output file, in order.
+  // One for each call of `add_output` and each stream of an output file, in order. A caller may
+  // remove, insert and reorder those that belong to no file.
   outputs: List<OutputMapping>,
   // Each input's options, in order. It's empty if no input has any, so that the result then equals
   // one that a caller wrote without it. A field in InputMapping would break a caller's pattern.
@@ -35,7 +36,7 @@ pub data OutputMapping { name: Text, kind: Kind, selector: Text }
 
 pub data FileMapping { name: Text, options: List<CommandOption>, outputs: List<FileOutput> }
 
-// One of a file's streams. Its position is among all of the graph's outputs.
+// One of a file's streams. Its position is among all of the graph's outputs, as they were built.
 pub data FileOutput { position: Size, mapping: OutputMapping, options: List<CommandOption> }
 
 // Returns FFmpeg's arguments. The outputs that belong to no file are mapped last, so a file of the
@@ -55,8 +56,11 @@ pub fn Built.arguments(self) -> List<Text> {
   // Each output has one -map, however the caller has edited those that belong to no file.
   claim every selector: List<u8> {
     if @lists_files_streams() {
-      count_maps(@items(), selector) == @outputs.count(output => output.selector == selector)
+      result == written(@items())
+        and count_maps(@items(), selector) == @outputs.count(output => output.selector == selector)
     }
+  } by {
+    outputs_are_mapped_once(self, selector)
   }
 
   var arguments = List<Text>()
@@ -76,7 +80,7 @@ pub fn Built.arguments(self) -> List<Text> {
     add_file(edit arguments, file)
   }
 
-  in_files = positions_in(@files)
+  in_files = @positions_in_files()
   for at, output in @outputs {
     invariant arguments == written(before_files + files_items(@files) + @last_items(at))
 
@@ -86,10 +90,57 @@ pub fn Built.arguments(self) -> List<Text> {
   arguments
 }
 
-fn positions_in(files: [FileMapping]) -> Set<Size> {
-  claim every position: Size { result.has(position) == is_in_file(files, position) }
+// Returns where the files' streams are among the outputs. Editing the other outputs can move them,
+// and then they're looked for. If one isn't found, it was itself edited, and only its position
+// says which it is.
+fn Built.positions_in_files(self) -> Set<Size> {
+  claim every at in 0..@outputs.size { result.has(at) == @belongs_to_file(at) }
 
-  Set.of(files.flat_map(file => file.outputs.map(output => output.position)))
+  if not @has_streams_in_place() and @find_files_streams() is some(found) { return found }
+  Set.of(@files.flat_map(file => file.outputs.map(output => output.position)))
+}
+
+fn Built.has_streams_in_place(self) -> Bool {
+  @files.all(file => file.outputs.all(output => @outputs.get(output.position) == output.mapping))
+}
+
+// Where outputs are alike, the first ones are taken for the files'. It's none if any is missing.
+fn Built.find_files_streams(self) -> Set<Size>? {
+  claim (result is not none) == are_among(all_outputs(@files), @outputs)
+  claim if result is some(found) {
+    every at in 0..@outputs.size {
+      found.has(at) == is_among_first(all_outputs(@files), @outputs, at)
+    }
+  }
+
+  streams = @files.flat_map(file => file.outputs)
+  var unfound = Map<OutputMapping, Int>()
+  for done, stream in streams {
+    invariant every mapping: OutputMapping {
+      (unfound.get(mapping) else 0) == count_alike(streams[..done], mapping)
+    }
+
+    unfound.increment(stream.mapping)
+  }
+
+  var found = Set<Size>()
+  for done, output in @outputs {
+    invariant every mapping: OutputMapping {
+      (unfound.get(mapping) else 0)
+        == max(0, count_alike(streams, mapping) - @outputs[..done].count_of(mapping))
+    }
+
+    invariant every at: Size {
+      found.has(at) == (at < done and is_among_first(streams, @outputs, at))
+    }
+
+    if edit unfound.get(output) is some(count) and count > 0 {
+      count -= 1
+      found.add(done)
+    }
+  }
+
+  if streams.all(stream => unfound.get(stream.mapping) == 0) { found } else { none }
 }
 
 // FFmpeg keeps the last setting that applies to a stream, so the file's own options come first.
@@ -140,10 +191,17 @@ internal spec fn Built.has_valid_names(self) -> Bool {
 // The files' streams are all among the outputs, wherever they are now, and no two were one output.
 spec fn Built.lists_files_streams(self) -> Bool {
   filed = all_outputs(@files)
+  are_among(filed, @outputs) and every stream in filed { uses_of(filed, stream.position) == 1 }
+}
+
+spec fn are_among(filed: [FileOutput], outputs: [OutputMapping]) -> Bool {
   every stream in filed {
-    uses_of(filed, stream.position) == 1
-      and filed.count(other => other.mapping == stream.mapping) <= @outputs.count_of(stream.mapping)
+    count_alike(filed, stream.mapping) <= outputs.count_of(stream.mapping)
   }
+}
+
+spec fn count_alike(filed: [FileOutput], mapping: OutputMapping) -> Int {
+  filed.count(stream => stream.mapping == mapping)
 }
 
 // The options that have a value are just those that FFmpeg expects one for.
@@ -204,8 +262,28 @@ spec fn stream_name(outputs: [FileOutput], at: Int) -> List<u8> {
 // The -maps of those among the first `count` outputs that belong to no file.
 spec fn Built.last_items(self, count: Int) -> List<Item> {
   output = @outputs.get(count - 1) else return []
-  if is_in_file(@files, count - 1) { return @last_items(count - 1) }
+  if @belongs_to_file(count - 1) { return @last_items(count - 1) }
   @last_items(count - 1) + [:option("map", none, output.selector.bytes)]
+}
+
+spec fn Built.belongs_to_file(self, at: Int) -> Bool {
+  if @have_streams_moved() {
+    is_among_first(all_outputs(@files), @outputs, at)
+  } else {
+    is_in_file(@files, at)
+  }
+}
+
+spec fn Built.have_streams_moved(self) -> Bool {
+  filed = all_outputs(@files)
+  are_among(filed, @outputs)
+    and any stream in filed { @outputs.get(stream.position) != stream.mapping }
+}
+
+// The files have more streams like this output than there are before it.
+spec fn is_among_first(filed: [FileOutput], outputs: [OutputMapping], at: Int) -> Bool {
+  output = outputs.get(at) else return false
+  outputs[..at].count_of(output) < count_alike(filed, output)
 }
 
 spec fn is_in_file(files: [FileMapping], position: Int) -> Bool {

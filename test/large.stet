@@ -51,6 +51,25 @@ fn many_output_files() -> Bool {
   arguments.size == 4 + 5 * size and arguments[3 + 3 * size] == "{size - 1}.mp4"
 }
 
+// A stream that has moved may not be searched for from the start, even if all are alike.
+fn edited_result() -> Bool {
+  var graph = Graph()
+  clip = graph.add_input("clip.mp4")
+  for at in 0..size {
+    graph.add_output("mine", clip.audio(at))
+    graph.add_output_file(if at % 2 == 0 { "-" } else { "{at}.mp4" }, [
+      FileStream { stream: clip.video() },
+    ])
+  }
+
+  var built = graph.build()
+  _ = built.outputs.remove(0)
+  arguments = built.arguments()
+  arguments.size == 5 * size
+    and arguments[3 + 3 * size] == "0:a:1"
+    and arguments.count(argument => argument == "0:v:0") == size
+}
+
 // Neither the input's options nor the file's may be gone through again for each stream.
 fn wide_output_file() -> Bool {
   var graph = Graph(), streams = List<FileStream>()
@@ -93,6 +112,7 @@ fn main() {
   if not many_files() { fail WrongText { shape: "many files" } }
   if not long_value() { fail WrongText { shape: "a long value" } }
   if not many_output_files() { fail WrongText { shape: "many output files" } }
+  if not edited_result() { fail WrongText { shape: "an edited result" } }
   if not wide_output_file() { fail WrongText { shape: "a wide output file" } }
   if not clashing_names() { fail WrongText { shape: "clashing names" } }
   if not long_name() { fail WrongText { shape: "a long name" } }

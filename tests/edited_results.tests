@@ -1,6 +1,7 @@
 // A caller may remove, insert and reorder a result's outputs that belong to no file.
 
 import filtergraph { Built, FileStream, Filter, Graph, OutputMapping }
+import json { Json }
 
 fn two_languages() -> Built {
   var graph = Graph()
@@ -46,6 +47,53 @@ fn alike(is_file_first: Bool) -> Built {
 test "in an unedited result, an output that's just like a file's stream keeps its place" {
   expect alike(false).arguments().join(" ") == "-i a.mp4 -map 0:v:0 b.mp4 -map 0:v:0 -map 0:a:0"
   expect alike(true).arguments().join(" ") == "-i a.mp4 -map 0:v:0 b.mp4 -map 0:a:0 -map 0:v:0"
+}
+
+test "once a file's stream has moved, the first output that's just like it is the file's" {
+  var built = alike(each(false, true))
+  built.outputs.insert(0, OutputMapping { name: "y", kind: :audio, selector: "0:a:1" })
+  expect built.arguments().join(" ") == "-i a.mp4 -map 0:v:0 b.mp4 -map 0:a:1 -map 0:a:0 -map 0:v:0"
+}
+
+test "an edit that moves no file's stream leaves such an output in its place" {
+  var built = alike(false)
+  built.outputs.push(OutputMapping { name: "y", kind: :audio, selector: "0:a:1" })
+  expect built.arguments().join(" ") == "-i a.mp4 -map 0:v:0 b.mp4 -map 0:v:0 -map 0:a:0 -map 0:a:1"
+}
+
+test "a file's stream that's changed where it stands is still mapped just once" {
+  var renamed = two_languages(), redirected = two_languages()
+  renamed.outputs[1].name = "picture"
+  expect renamed.arguments() == two_languages().arguments()
+
+  redirected.files[0].outputs[0].mapping.selector = "0:v:1"
+  expect redirected.arguments().join(" ").ends_with("[out0] -map 0:v:1 b.mp4 -map 0:a:0 -map 0:a:1")
+}
+
+data Job { built: Built }
+Job is Json
+
+test "a result with a file can be saved, read and then edited" {
+  saved = """
+    \{"built": \{
+      "text": "",
+      "inputs": [\{"name": "a.mp4", "tracks": []}],
+      "outputs": [
+        \{"name": "english", "kind": "audio", "selector": "0:a:0"},
+        \{"name": "b.mp4", "kind": "video", "selector": "0:v:0"},
+        \{"name": "french", "kind": "audio", "selector": "0:a:1"}
+      ],
+      "files": [\{"name": "b.mp4", "options": [], "outputs": [\{
+        "position": 1,
+        "mapping": \{"name": "b.mp4", "kind": "video", "selector": "0:v:0"},
+        "options": []
+      }]}]
+    }}
+    """
+
+  var built = json.decode<Job>(saved).built
+  _ = built.outputs.remove(0)
+  expect built.arguments().join(" ") == "-i a.mp4 -map 0:v:0 b.mp4 -map 0:a:1"
 }
 
 // There are few names and streams, so that an output is often just like a file's stream.

@@ -123,16 +123,22 @@ spec fn maps_in(filed: [FileOutput], selector: [u8]) -> Int {
 }
 
 internal proof fn outputs_are_mapped_once(built: Built, selector: [u8]) {
-  require is_partition(all_outputs(built.files), built.outputs)
+  require is_partition(all_outputs(built.files), built.outputs) or built.lists_files_streams()
 
   claim count_maps(built.items(), selector)
     == built.outputs.count(output => output.selector == selector)
 
   inputs_map_nothing(built, built.inputs.size, selector)
   files_map_their_outputs(built.files, selector)
-  last_map_the_rest(built, built.outputs.size, selector)
-  prove maps_below(all_outputs(built.files), selector, built.outputs.size)
-    == maps_in(all_outputs(built.files), selector)
+
+  spec filed = all_outputs(built.files)
+  if built.have_streams_moved() {
+    last_map_the_unfound(built, built.outputs.size, selector)
+    all_are_found(filed, built.outputs, selector)
+  } else {
+    last_map_the_rest(built, built.outputs.size, selector)
+    prove maps_below(filed, selector, built.outputs.size) == maps_in(filed, selector)
+  }
 }
 
 proof fn options_map_nothing(options: [CommandOption], stream: List<u8>?, selector: [u8]) {
@@ -199,4 +205,54 @@ proof fn one_more_position(filed: [FileOutput], outputs: [OutputMapping], at: In
   if filed.size > 0 {
     one_more_position(filed[..filed.size - 1], outputs, at, selector)
   }
+}
+
+// The outputs, among the first `count`, that are taken for streams that have moved.
+spec fn found_outputs(
+  filed: [FileOutput],
+  outputs: [OutputMapping],
+  count: Int,
+) -> List<OutputMapping> {
+  output = outputs.get(count - 1) else return []
+  earlier = found_outputs(filed, outputs, count - 1)
+  if is_among_first(filed, outputs, count - 1) { earlier + [output] } else { earlier }
+}
+
+proof fn last_map_the_unfound(built: Built, count: Int, selector: [u8]) {
+  require built.have_streams_moved(), 0 <= count <= built.outputs.size
+
+  spec found = found_outputs(all_outputs(built.files), built.outputs, count)
+  claim found.count(output => output.selector == selector)
+      + count_maps(built.last_items(count), selector)
+    == built.outputs[..count].count(output => output.selector == selector)
+
+  if count > 0 { last_map_the_unfound(built, count - 1, selector) }
+}
+
+proof fn all_are_found(filed: [FileOutput], outputs: [OutputMapping], selector: [u8]) {
+  require are_among(filed, outputs)
+
+  spec found = found_outputs(filed, outputs, outputs.size)
+  claim found.count(output => output.selector == selector) == maps_in(filed, selector)
+
+  spec mappings = filed.map(stream => stream.mapping)
+  prove every mapping: OutputMapping { found.count_of(mapping) == mappings.count_of(mapping) } by {
+    count_found(filed, outputs, outputs.size, mapping)
+  }
+
+  prove is_permutation(found, mappings)
+}
+
+proof fn count_found(
+  filed: [FileOutput],
+  outputs: [OutputMapping],
+  count: Int,
+  mapping: OutputMapping,
+) {
+  require 0 <= count <= outputs.size
+
+  claim found_outputs(filed, outputs, count).count_of(mapping)
+    == min(outputs[..count].count_of(mapping), count_alike(filed, mapping))
+
+  if count > 0 { count_found(filed, outputs, count - 1, mapping) }
 }
