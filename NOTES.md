@@ -14,7 +14,7 @@
 8. A stream that comes from a filter is never written with `copy` as its `c` or `codec`.
 9. An output's label is spelled the same in the text, in its selector and in the arguments.
 10. `add_output` accepts any name, and building never fails.
-11. Each output has exactly one `-map`, in its own file or at the end, even after I remove, insert or reorder a result's outputs that belong to no file.
+11. Each output has exactly one `-map`, in its own file or at the end, in both forms of the arguments, even after I remove, insert or reorder a result's outputs that belong to no file.
 
 ## Other rules
 - The outputs that come from filters are numbered from 0, in order, whether or not their labels show it. One that belongs to a file, or has an empty name, is always labeled `outN`.
@@ -25,7 +25,7 @@
 - A track that's an output as it stands is mapped directly, and not through the graph, so FFmpeg can copy it.
 - A filter whose outputs are all unused stays in the graph, with sinks, since it may be there to measure or log.
 - A graph with no output still builds.
-- A graph with no filters has an empty text, and its arguments leave out `-filter_complex`.
+- A graph with no filters has an empty text, and its arguments leave out `-filter_complex` or `-/filter_complex`. A path for the text that's empty or has a NUL is refused even then.
 - Each `add_input` is a new file and each `add_output` a new output, even if the name has been used.
 - A filter's name has letters, digits and `_`, and may end in `@id`. An option's key may have `-` and `.` too, but not `/`, with which FFmpeg would read the value from a file.
 - The name `sws_flags` is refused. It's no filter, and at the start of a graph FFmpeg reads what follows it without unescaping, so a value could add a filter.

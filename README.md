@@ -91,6 +91,21 @@ measured = graph.apply(Filter.audio("volumedetect"), [talk.audio()])
 graph.add_output_file("-", [FileStream { stream: measured }], [CommandOption("f", :text("null"))])
 ```
 
+## A long text
+Linux won't start a program with an argument of 131,072 bytes or more, and says "Argument list too long". An edit of some 800 cuts has a text that long. `arguments()` passes the text as one argument at any size, so save it yourself, unchanged, and give its path instead. This form needs FFmpeg 7 or later.
+
+```stet
+built = graph.build()
+arguments = built.arguments_with_text_file("cuts.txt")
+io.save("cuts.txt", built.text)
+```
+
+The arguments are the same, except that `-filter_complex` and the text become `-/filter_complex` and the path, as it stands. With no filters, neither appears. A path that's empty or has a NUL is always refused. The package writes no file.
+
+```
+-i talk.mp4 -/filter_complex cuts.txt -map [out0] -map [out1] b.mp4
+```
+
 ## Editing a result
 It's safe to remove, insert or reorder the items of `built.outputs` that belong to no file. That changes just their own `-map`s, which come last, in the order listed.
 
@@ -115,8 +130,9 @@ For any other change, build a new graph. In particular:
 | `graph.add_output_file(name, streams, options)` | Declares the next output file. Each stream is a `FileStream { stream, options }`, and becomes the next output, named after the file. Both kinds of options may be left out. |
 | `graph.build()` | Returns the graph's `text`, its `inputs` (each file's name and the tracks that are used), its `outputs` (each one's name, kind and `-map` selector) and its `files` (each one's name, options and own outputs). `input_options` has a list for each input, or is empty if none has any. |
 | `built.arguments()` | Returns the arguments as a list: the inputs, the text, each output file, and last the `-map`s of outputs that belong to no file. After those, add a file of your own. |
+| `built.arguments_with_text_file(path)` | Returns the same, with a path in place of the text. See "A long text". |
 
-A call fails with a `BadFilterName`, an `OptionError`, a `CommandOptionError`, a `ConnectError` or an `OutputFileError`, and then the graph is unchanged. An output file is refused if it has no streams or another graph's, if its name is taken or could be misread, or if its `c` or `codec` would `copy` a stream that comes from a filter. NOTES.md has the exact rules. Building never fails.
+A call fails with a `BadFilterName`, an `OptionError`, a `CommandOptionError`, a `ConnectError`, an `OutputFileError` or a `BadTextPath`, and then the graph is unchanged. An output file is refused if it has no streams or another graph's, if its name is taken or could be misread, or if its `c` or `codec` would `copy` a stream that comes from a filter. NOTES.md has the exact rules. Building never fails.
 
 ## What's up to you
 - **Declare each filter truthfully.** The package has no list of FFmpeg's filters. If an option sets the number of pads, as `inputs` does for `amix`, set it to match your declaration.
@@ -132,7 +148,7 @@ A call fails with a `BadFilterName`, an `OptionError`, a `CommandOptionError`, a
 - **The text and the arguments aren't quoted for a shell.** Pass them to FFmpeg directly, or quote each with `shlex.quote`, as the demo does.
 
 ## What's proved
-The proofs cover each call, the text and the mappings that `build` returns, and the arguments. They rely on a description of how FFmpeg reads those, in core/reading.stet and core/command_reading.stet.
+The proofs cover each call, the text and the mappings that `build` returns, and both forms of the arguments. They rely on a description of how FFmpeg reads those, in core/reading.stet and core/command_reading.stet.
 
 - **Each call does just what it says.** `add_input`, `add_output`, `add_output_file`, `connect` and `apply` add what they're given, and leave the rest of the graph alone. A call that's refused changes nothing.
 - **A graph accepts its own streams,** however many calls later they're used.
@@ -141,14 +157,14 @@ The proofs cover each call, the text and the mappings that `build` returns, and 
 - **The text has your filters and connections, and no others.** Each use of a filter appears once, with its name and options, and gets the streams that you connected to it, in their order. Anything else is a splitter or a sink, of the right kind and size. So no name or value can add a filter, an option or a connection.
 - **The mappings fit the text.** Inputs and outputs are listed in the order that they were declared, and each output's selector leads to its stream. Each input lists exactly the tracks that are used, and a specifier names its track's file, kind and number.
 - **An output from a filter is labeled by its name,** as "Labels" describes, or as `outN` if it belongs to a file or has no name. A name gets a suffix exactly when an earlier output that's labeled by name would get the same label, or the label is an `outN` that's in use. The label is the same in the text, the selector and the `-map`.
-- **Each output file gets your streams, in your order.** The arguments are every input, then the text if there is any, then each file, and then the outputs that belong to none. Each output has exactly one `-map`, and there are no others.
+- **Each output file gets your streams, in your order.** The arguments are every input, then the text or its path if there is any text, then each file, and then the outputs that belong to none. Each output has exactly one `-map`, and there are no others.
 - **An edited result still has one `-map` for each output,** and no others, as long as `files` is unchanged and `outputs` still lists each file's streams. The last `-map`s follow the rule in "Editing a result".
 - **A command option is written where you put it,** with its own input, file or stream, in order and with its value unchanged. The specifier on a stream's option, such as `:a:1`, names that stream and no other in the file.
 - **No name or value is read as an extra option, file or `-map`,** as long as you give a value to just the options that take one.
 - **In an output file, a filter's stream never has `copy` as its last `c` or `codec`.**
 - **Just the valid files are accepted.** `add_output_file` succeeds exactly when the rules in NOTES.md allow it. No two output files' names are spelled the same, except for `-`.
 - **Options survive.** A text that's set reaches its filter as it was given, an integer in decimal, and a flag as 1 or 0. Setting an option replaces only the one with exactly that key, and each keeps its place.
-- **Just the valid names are accepted.** A filter's name is accepted exactly when it follows the rule in NOTES.md. A filter's option or a command option is accepted exactly when its key follows the rule there, and its value has no NUL. With a float or a duration, that's only tested.
+- **Just the valid names are accepted.** A filter's name is accepted exactly when it follows the rule in NOTES.md. A filter's option or a command option is accepted exactly when its key follows the rule there, and its value has no NUL. With a float or a duration, that's only tested. A path for the text is accepted exactly when it isn't empty and has no NUL.
 - **No index or lookup can fail.**
 
 ## Where the proofs stop

@@ -34,3 +34,4 @@ pub type OptionError = options.OptionError
 pub type CommandOptionError = command_options.CommandOptionError
 pub type ConnectError = network.ConnectError
 pub type OutputFileError = output_files.OutputFileError
+pub type BadTextPath = built.BadTextPath

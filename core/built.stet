@@ -39,29 +39,34 @@ pub data FileMapping { name: Text, options: List<CommandOption>, outputs: List<F
 // One of a file's streams. Its position is among all of the graph's outputs, as they were built.
 pub data FileOutput { position: Size, mapping: OutputMapping, options: List<CommandOption> }
 
+pub data BadTextPath { path: Text }
+
+BadTextPath is Shown {
+  fn text(self) -> Text {
+    "the path of the graph's text can't be empty or have a NUL, so it can't be '{@path}'"
+  }
+}
+
 // Returns FFmpeg's arguments. The outputs that belong to no file are mapped last, so a file of the
 // caller's own can follow them. They aren't quoted for a shell.
 pub fn Built.arguments(self) -> List<Text> {
-  claim result == written(@items())
+  claim @is_written_as(result, none)
 
-  // No name or value is taken for anything else, so none can add an option, a file or a stream.
-  claim every bare_keys: List<List<u8>> {
-    if @has_valid_names() and has_right_values(@items(), bare_keys) {
-      read_arguments(result, bare_keys) == @items()
-    }
-  } by {
-    arguments_read_back(self, bare_keys)
-  }
+  @write_arguments(none)
+}
 
-  // Each output has one -map, however the caller has edited those that belong to no file.
-  claim every selector: List<u8> {
-    if @lists_files_streams() {
-      result == written(@items())
-        and count_maps(@items(), selector) == @outputs.count(output => output.selector == selector)
-    }
-  } by {
-    outputs_are_mapped_once(self, selector)
-  }
+// The same as `arguments`, but FFmpeg 7 or later reads the text from this path, where the caller
+// has to save it unchanged. Linux won't start a program with an argument of 131,072 bytes or more.
+pub fn Built.arguments_with_text_file(self, path: Str) -> List<Text> fails BadTextPath {
+  claim succeeds == (path.size > 0 and not path.has(0))
+  claim if succeeds { @is_written_as(result, path) }
+
+  if path.is_empty() or path.has(0) { fail BadTextPath { path } }
+  @write_arguments(path)
+}
+
+fn Built.write_arguments(self, text_path: Str?) -> List<Text> {
+  claim @is_written_as(result, text_path) by { items_are_right(self, text_path) }
 
   var arguments = List<Text>()
   for at, input in @inputs {
@@ -71,9 +76,14 @@ pub fn Built.arguments(self) -> List<Text> {
     arguments.append(["-i", input.name])
   }
 
-  if not @text.is_empty() { arguments.append(["-filter_complex", @text]) }
+  if not @text.is_empty() {
+    match text_path {
+      some(path) => arguments.append(["-/filter_complex", path])
+      none => arguments.append(["-filter_complex", @text])
+    }
+  }
 
-  spec before_files = @input_items(@inputs.size) + @text_items()
+  spec before_files = @input_items(@inputs.size) + @text_items(text_path)
   for done, file in @files {
     invariant arguments == written(before_files + files_items(@files[..done]))
 
@@ -183,6 +193,27 @@ fn flag(key: Str, stream: Str?) -> Text {
   if key == "metadata" { "-{key}:s:{specifier}" } else { "-{key}:{specifier}" }
 }
 
+// What both forms of the arguments guarantee. The path is where the text is saved, if it is.
+spec fn Built.is_written_as(self, arguments: [List<u8>], path: List<u8>?) -> Bool {
+  items = @items(path)
+
+  // No name or value is taken for anything else, so none can add an option, a file or a stream.
+  reads_back = every bare_keys: List<List<u8>> {
+    if @has_valid_names() and has_right_values(items, bare_keys) {
+      read_arguments(arguments, bare_keys) == items
+    }
+  }
+
+  // Each output has one -map, however the caller has edited those that belong to no file.
+  maps_once = every selector: List<u8> {
+    if @lists_files_streams() {
+      count_maps(items, selector) == @outputs.count(output => output.selector == selector)
+    }
+  }
+
+  arguments == written(items) and reads_back and maps_once
+}
+
 // This is true of whatever `build` returns, but a caller can write a result of its own.
 internal spec fn Built.has_valid_names(self) -> Bool {
   every file in @files { is_valid_file_name(file.name) }
@@ -216,12 +247,15 @@ internal spec fn count_maps(items: [Item], selector: [u8]) -> Int {
 }
 
 // What the arguments have to say, in order.
-internal spec fn Built.items(self) -> List<Item> {
-  @input_items(@inputs.size) + @text_items() + files_items(@files) + @last_items(@outputs.size)
+internal spec fn Built.items(self, path: List<u8>?) -> List<Item> {
+  @input_items(@inputs.size) + @text_items(path) + files_items(@files) + @last_items(@outputs.size)
 }
 
-spec fn Built.text_items(self) -> List<Item> {
-  if @text.is_empty() { [] } else { [:option("filter_complex", none, @text.bytes)] }
+// After a slash, FFmpeg takes the option's value from the file that's named.
+spec fn Built.text_items(self, path: List<u8>?) -> List<Item> {
+  if @text.is_empty() { return [] }
+  saved_at = path else return [:option("filter_complex", none, @text.bytes)]
+  [:option("/filter_complex", none, saved_at)]
 }
 
 spec fn files_items(files: [FileMapping]) -> List<Item> { files.flat_map(file => file_items(file)) }

@@ -194,13 +194,15 @@ pub fn Graph.build(self) -> Built {
 
   claim result.has_valid_names()
 
-  // The arguments have one -map for each output, and no others.
-  claim every selector: List<u8> {
-    count_maps(result.items(), selector)
-      == result.outputs.count(output => output.selector == selector)
+  // Both forms of the arguments have one -map for each output, and no others.
+  claim every path: List<u8>? {
+    every selector: List<u8> {
+      count_maps(result.items(path), selector)
+        == result.outputs.count(output => output.selector == selector)
+    }
   } by {
     files_partition(@files, result.files, result.outputs)
-    outputs_are_mapped_once(result, selector)
+    outputs_are_mapped_once(result, path, selector)
   }
 
   // Whatever a file takes from the text, it encodes.

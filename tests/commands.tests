@@ -150,8 +150,9 @@ fn options_of(settings: [Setting]) -> List<CommandOption> {
   })
 }
 
-// Options pile up until a file's name, and then they're all that file's.
-fn read_command(arguments: [Text]) -> Command {
+// Options pile up until a file's name, and then they're all that file's. `saved` has each text that
+// the caller has saved, by its path.
+fn read_command(arguments: [Text], saved: Map<Text, Text> = Map()) -> Command {
   var command = Command {}, labels = Map<Text, Signal>(), rest = arguments.reversed()
   while rest.pop() is some(argument) {
     if argument == "-" or not argument.starts_with("-") {
@@ -170,6 +171,7 @@ fn read_command(arguments: [Text]) -> Command {
     match argument {
       "-i" => command.inputs.push(command.take_pending(value))
       "-filter_complex" => labels = open_labels(value)
+      "-/filter_complex" => labels = open_labels(saved[value])
       "-map" => {
         signal = consume(edit labels, value.trim_prefix("[").trim_suffix("]"))
         command.pending.streams.push(Mapped { signal })
@@ -246,6 +248,11 @@ fn expect_reads_back(actions: [Action]) {
 
   built = job.graph.build()
   expect read_command(built.arguments()) == job.command
+  for path in words.filter(word => not word.is_empty() and not word.has(0)) {
+    saved = Map.of_pairs([(path, built.text)])
+    expect read_command(built.arguments_with_text_file(path), saved) == job.command
+  }
+
   expect built.outputs.map(output => output.name) == job.output_names
   expect built.files.map(file => (file.name, file.outputs.size))
     == job.command.files.map(file => (file.name, file.streams.size))

@@ -29,6 +29,15 @@ test "inserting an output adds just its -map" {
   expect built.arguments().join(" ") == "{up_to_the_file} -map 0:a:2 -map 0:a:0 -map 0:a:1"
 }
 
+test "moving an output past a file's stream moves just its -map, in both forms" {
+  var built = two_languages()
+  english = built.outputs.remove(0)
+  built.outputs.push(english)
+  expect built.arguments().join(" ") == "{up_to_the_file} -map 0:a:1 -map 0:a:0"
+  expect built.arguments_with_text_file("g.txt").join(" ")
+    == "-i a.mp4 -/filter_complex g.txt -map [out0] b.mp4 -map 0:a:1 -map 0:a:0"
+}
+
 // The picture is both an output called b.mp4 and the one stream of the file b.mp4.
 fn alike(is_file_first: Bool) -> Built {
   var graph = Graph()
@@ -159,6 +168,10 @@ fn Draft.outputs(self, is_in_file: Bool) -> List<OutputMapping> {
   @positions(is_in_file).map(at => @built.outputs[at])
 }
 
+fn Draft.arguments(self, has_text_file: Bool) -> List<Text> {
+  if has_text_file { @built.arguments_with_text_file("g.txt") } else { @built.arguments() }
+}
+
 fn maps(outputs: [OutputMapping]) -> List<Text> {
   var arguments = List<Text>()
   for output in outputs { arguments.append(["-map", output.selector]) }
@@ -168,15 +181,16 @@ fn maps(outputs: [OutputMapping]) -> List<Text> {
 test "after any edits, the outputs that belong to no file are mapped last, and just those" (
   declarations: List<Declaration>,
   edits: List<Edit>,
+  has_text_file: Bool,
 ) {
   var draft = Draft(declarations)
-  unedited = draft.built.arguments()
+  unedited = draft.arguments(has_text_file)
   size = unedited.size - 2 * draft.outputs(false).size
   expect unedited[size..] == maps(draft.outputs(false))
 
   for change in edits {
     draft.perform(change)
-    arguments = draft.built.arguments()
+    arguments = draft.arguments(has_text_file)
     expect arguments[..size] == unedited[..size]
 
     last = draft.outputs(false)

@@ -1,6 +1,6 @@
 // Linux won't start a program with an argument of 131,072 bytes or more.
 
-import filtergraph { Built, FileStream, Filter, Graph, Kind, Stream }
+import filtergraph { BadTextPath, Built, FileStream, Filter, Graph, Stream }
 
 fn cut(edit graph: Graph, stream: Stream, start: Int) -> Stream {
   prefix = if stream.kind == :video { "" } else { "a" }
@@ -34,5 +34,33 @@ fn long_edit() -> Built {
 test "a long edit has arguments that Linux can start" {
   built = long_edit()
   expect built.text.size == 138_953
-  expect built.arguments().all(argument => argument.size < 131_072)
+  arguments = built.arguments_with_text_file("my cuts.txt")
+  expect arguments.all(argument => argument.size < 131_072)
+  expect arguments.join("|")
+    == "-i|talk.mp4|-/filter_complex|my cuts.txt|-map|[out0]|-map|[out1]|b.mp4"
 }
+
+test "without a path, even a long text is an argument" {
+  built = long_edit()
+  expect built.arguments().join("|")
+    == "-i|talk.mp4|-filter_complex|{built.text}|-map|[out0]|-map|[out1]|b.mp4"
+}
+
+fn unfiltered() -> Built {
+  var graph = Graph()
+  graph.add_output_file("b.mp4", [FileStream { stream: graph.add_input("a.mp4").video() }])
+  graph.build()
+}
+
+expect unfiltered().arguments_with_text_file("g.txt") == ["-i", "a.mp4", "-map", "0:v:0", "b.mp4"]
+
+test "a path that's empty or has a NUL is refused, even if there are no filters" {
+  for built in [long_edit(), unfiltered()] {
+    for path in ["", "\0", "g\0.txt"] {
+      expect built.arguments_with_text_file(path) fails BadTextPath { path }
+    }
+  }
+}
+
+expect "{BadTextPath { path: "" }}"
+  == "the path of the graph's text can't be empty or have a NUL, so it can't be ''"

@@ -14,15 +14,36 @@ spec fn are_readable(items: [Item]) -> Bool {
   every item in items { is_readable(item) }
 }
 
-proof fn arguments_read_back(built: Built, bare_keys: [List<u8>]) {
-  require built.has_valid_names(), has_right_values(built.items(), bare_keys)
+proof fn items_are_right(built: Built, path: List<u8>?) {
+  claim built.is_written_as(written(built.items(path)), path)
 
-  claim read_arguments(written(built.items()), bare_keys) == built.items()
+  spec items = built.items(path)
+  prove every bare_keys: List<List<u8>> {
+    if built.has_valid_names() and has_right_values(items, bare_keys) {
+      read_arguments(written(items), bare_keys) == items
+    }
+  } by {
+    arguments_read_back(built, path, bare_keys)
+  }
+
+  prove every selector: List<u8> {
+    if built.lists_files_streams() {
+      count_maps(items, selector) == built.outputs.count(output => output.selector == selector)
+    }
+  } by {
+    outputs_are_mapped_once(built, path, selector)
+  }
+}
+
+proof fn arguments_read_back(built: Built, path: List<u8>?, bare_keys: [List<u8>]) {
+  require built.has_valid_names(), has_right_values(built.items(path), bare_keys)
+
+  claim read_arguments(written(built.items(path)), bare_keys) == built.items(path)
 
   inputs_are_readable(built, built.inputs.size)
   files_are_readable(built.files)
   last_are_readable(built, built.outputs.size)
-  items_read_back(built.items(), bare_keys)
+  items_read_back(built.items(path), bare_keys)
 }
 
 proof fn items_read_back(items: [Item], bare_keys: [List<u8>]) {
@@ -122,10 +143,10 @@ spec fn maps_in(filed: [FileOutput], selector: [u8]) -> Int {
   filed.count(output => output.mapping.selector == selector)
 }
 
-internal proof fn outputs_are_mapped_once(built: Built, selector: [u8]) {
+internal proof fn outputs_are_mapped_once(built: Built, path: List<u8>?, selector: [u8]) {
   require is_partition(all_outputs(built.files), built.outputs) or built.lists_files_streams()
 
-  claim count_maps(built.items(), selector)
+  claim count_maps(built.items(path), selector)
     == built.outputs.count(output => output.selector == selector)
 
   inputs_map_nothing(built, built.inputs.size, selector)
