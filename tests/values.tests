@@ -1,4 +1,4 @@
-import filtergraph { BadFilterName, Filter, Graph }
+import filtergraph { BadFilterName, CommandOption, Filter, Graph }
 import ./reader
 
 // The value is tried first and last among a filter's options, and before each thing that can follow
@@ -32,6 +32,17 @@ test "every mix of up to three awkward characters survives" {
       for c in pieces { expect_survives("{a}{b}{c}") }
     }
   }
+}
+
+test "a tiny float has no exponent, in a command option or a filter's" {
+  var graph = Graph()
+  start: F64 = 0.1
+  clip = graph.add_input("a.mp4", [CommandOption("ss", :float(start + 0.2 - 0.3))])
+  trim = Filter.video("trim").option("start", :float(1e-7))
+  graph.add_output("p", graph.apply(trim, [clip.video()]))
+  expect graph.build().arguments().join(" ")
+    == "-ss 0.00000000000000005551115123125783 -i a.mp4"
+      + " -filter_complex [0:v:0]trim=start=0.0000001[p] -map [p]"
 }
 
 // With a = "x;negate", the text would be `sws_flags=a=x\;negate`, where FFmpeg ignores the
