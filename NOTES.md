@@ -15,6 +15,7 @@
 9. An output's label is spelled the same in the text, in its selector and in the arguments.
 10. `add_output` accepts any name, and building never fails.
 11. Each output has exactly one `-map`, in its own file or at the end, in both forms of the arguments, even after I remove, insert or reorder a result's outputs that belong to no file.
+12. A finite float is written with no exponent, and reads back as the same number.
 
 ## Other rules
 - The outputs that come from filters are numbered from 0, in order, whether or not their labels show it. One that belongs to a file, or has an empty name, is always labeled `outN`.
@@ -32,6 +33,7 @@
 - Every option has a key. Setting one again replaces its value, and keeps its place.
 - A value with a NUL character is refused, since no escape can carry one.
 - A flag is written as 1 or 0, and a duration as exact decimal seconds with no unit.
+- A finite float has the fewest digits that identify it, with zeros filled in up to the point. The others are `NaN`, `Infinity` and `-Infinity`.
 - A command option is written as `-key`, and then any value as one argument, spelled like a filter's and never escaped. Order and repeated keys are kept.
 - A command option's key follows the rule for a filter's, and starts with a letter or a digit. These are refused, since they change connections: `i`, `map`, `vn`, `an`, `vf`, `af`, `filter`, `filter_script`, `lavfi`, `filter_complex` and `filter_complex_script`.
 - An input's options go just before its `-i`. The same name with different options is a different file, when telling another graph's stream from mine. Options are compared as they're written, so their order counts, and the integer 10 is the same as the text `10`.

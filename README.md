@@ -174,7 +174,7 @@ The proofs cover each call, the text and the mappings that `build` returns, and 
 
 ## What's only tested
 - Telling another graph's stream from your own. Wherever a rule above says that a call takes just the graph's streams, it relies on this check. It compares 64-bit hashes, so it catches mistakes, but it's easy to make up a file name that fools it.
-- How floats and durations are spelled. It's proved that the spelling then reaches the filter or the arguments.
+- How floats and durations are spelled: a finite one is a plain decimal with no exponent, and reads back as the same number. It's proved that the spelling then reaches the filter or the arguments.
 - That the text is no longer than it needs to be: every straight run is joined, and there's no needless splitter or sink.
 - The order of an input's tracks, how the labels between filters are numbered, how a suffix ends, and which error and message a refusal has.
 - That programs written before there were output files still compile. One kind doesn't: a pattern that takes a whole `Built` apart now needs a `..`.

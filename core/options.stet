@@ -10,7 +10,7 @@ internal fn Value.spelling(self) -> Text {
   match self {
     :text(text) => text
     :int(number) => "{number}"
-    :float(number) => "{number}"
+    :float(number) => number.without_exponent()  // FFmpeg's times can't have one.
     :flag(is_set) => if is_set { "1" } else { "0" }
     :duration(duration) => decimal_seconds(duration)
   }
