@@ -104,6 +104,22 @@ test "each kind of stream is numbered by itself, and a value is one argument" {
     ].join("|")
 }
 
+test "map_metadata gets an s on a stream, and nothing on a file or an input" {
+  var graph = Graph()
+  film = graph.add_input("a.mp4")
+  sound = graph.apply(Filter.audio("loudnorm"), [film.audio(1)])
+  streams = [to_file(film.video()), to_file(sound, ["map_metadata=0:s:a:1"])]
+  graph.add_output_file("b.mkv", streams, [CommandOption("map_metadata", :int(-1))])
+  expect_arguments(graph, [
+    "-i a.mp4 -filter_complex [0:a:1]loudnorm[out0]",
+    "-map_metadata -1 -map 0:v:0 -map [out0] -map_metadata:s:a:0 0:s:a:1 b.mkv",
+  ])
+
+  var other = Graph()
+  _ = other.add_input("a.mp4", options(["map_metadata=0"]))
+  expect_arguments(other, ["-map_metadata 0 -i a.mp4"])
+}
+
 // The flipped picture goes to an output with no file, and then to b.mp4.
 fn add_mirror(edit graph: Graph, output_name: Str = "mine") -> Stream {
   flipped = graph.apply(Filter.video("hflip"), [graph.add_input("a.mp4").video()])
