@@ -40,10 +40,14 @@ pub spec fn size_to_colon(text: [u8]) -> Int {
   if text.size > 0 and text[0] != ':' { 1 + size_to_colon(text[1..]) } else { 0 }
 }
 
+// These are the options that FFmpeg's manual gives a metadata specifier, and not a stream
+// specifier. Its first letter says whether it's for the file, a stream, a chapter or a program.
+spec fn has_metadata_specifier(key: [u8]) -> Bool { key == "metadata" or key == "map_metadata" }
+
 // Reads a specifier such as a:1, or for metadata s:a:1. It's none if it isn't for just one stream.
 pub spec fn read_target(key: [u8], specifier: [u8]) -> Target? {
-  if key == "metadata" and not specifier.starts_with("s:") { return none }
-  stream = if key == "metadata" { specifier[2..] } else { specifier }
+  if has_metadata_specifier(key) and not specifier.starts_with("s:") { return none }
+  stream = if has_metadata_specifier(key) { specifier[2..] } else { specifier }
   kind: Kind = if stream.starts_with("v:") {
     :video
   } else if stream.starts_with("a:") {
@@ -61,5 +65,6 @@ pub proof fn reads_arguments_like_ffmpeg() {
   claim read_arguments(["-y", "a"], ["y"]) == [Item.option("y", none, none), Item.file("a")]
   claim read_arguments(["-c:a:1", "aac"], []) == [Item.option("c", "a:1", "aac")]
   claim read_target("metadata", "s:a:12") == Target { kind: :audio, number: 12 }
+  claim read_target("map_metadata", "s:v:0") == Target { kind: :video, number: 0 }
   claim read_target("metadata", "a:0") is none and read_target("c", "v") is none
 }

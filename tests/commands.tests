@@ -16,12 +16,14 @@ data File { name: Text, settings: List<Setting> = [], streams: List<Mapped> = []
 // What's pending is whatever follows the last file, and would go to one that the caller appends.
 data Command { inputs: List<File> = [], files: List<File> = [], pending: File = File { name: "" } }
 
-table Key  | takes_value: Bool {
-  c        | true
-  codec    | true
-  metadata | true
-  b        | true
-  shortest | false
+// The prefix is what FFmpeg needs before a stream's specifier.
+table Key      | takes_value: Bool | prefix: Str {
+  c            | true              | ""
+  codec        | true              | ""
+  metadata     | true              | "s:"
+  map_metadata | true              | "s:"
+  b            | true              | ""
+  shortest     | false             | ""
 }
 
 // Names and values are the same few words, and most would mean something in another place.
@@ -163,7 +165,7 @@ fn read_command(arguments: [Text], saved: Map<Text, Text> = Map()) -> Command {
     (key, specifier) = argument[1..].cut(':')
     if Key.from_name(key) is some(known) {
       setting = Setting { key, value: if known.takes_value { rest.pop() } else { none } }
-      command.pending.set(setting, specifier)
+      command.pending.set(setting, known.prefix, specifier)
       continue
     }
 
@@ -189,7 +191,7 @@ fn Command.take_pending(edit self, name: Str) -> File {
 }
 
 // A stream's setting goes by its specifier alone, and not by which -map it follows.
-fn File.set(edit self, setting: Setting, specifier: Str?) {
+fn File.set(edit self, setting: Setting, prefix: Str, specifier: Str?) {
   given = specifier else {
     // Any later, it would override a stream's own.
     expect @streams.is_empty()
@@ -200,7 +202,6 @@ fn File.set(edit self, setting: Setting, specifier: Str?) {
   var counts = Map<Kind, Int>(), matches = 0
   for edit stream in @streams {
     kind = stream.signal.kind
-    prefix = if setting.key == "metadata" { "s:" } else { "" }
     if given == "{prefix}{kind.name[..1]}:{counts.get(kind) else 0}" {
       stream.settings.push(setting)
       matches += 1
