@@ -39,6 +39,6 @@
 - An input's options go just before its `-i`. The same name with different options is a different file, when telling another graph's stream from mine. Options are compared as they're written, so their order counts, and the integer 10 is the same as the text `10`.
 - Each stream of an output file is the graph's next output, and is named after its file. One stream may go to several files, or twice to one.
 - The arguments are the inputs, the text if any, each output file in declared order, and last the `-map`s of outputs that belong to no file. A file is its options, then each stream's `-map` and options, then its name.
-- A stream's key gets `:v:N` or `:a:N` added, where N counts that file's streams of that kind from 0. For `metadata` it's `:s:v:N` or `:s:a:N`.
+- A stream's key gets `:v:N` or `:a:N` added, where N counts that file's streams of that kind from 0. For `metadata` and `map_metadata` it's `:s:v:N` or `:s:a:N`.
 - An output file is refused if it has no streams, or another graph's stream, or if its name is empty, has a NUL, starts with `-` or is exactly an earlier output file's. The name `-` alone is always allowed. The names of inputs and of other outputs don't count.
 - An output file is refused if a stream from a filter would be copied: its last `c` or `codec`, or if it has neither then its file's last, has the value `copy`. One with no value still counts as the last. `vcodec` and `acodec` aren't checked.

@@ -190,7 +190,7 @@ fn add_options(edit arguments: List<Text>, options: [CommandOption], stream: Str
 // Metadata can be for a chapter or a program too, so FFmpeg needs an s to say that it's a stream's.
 fn flag(key: Str, stream: Str?) -> Text {
   specifier = stream else return "-{key}"
-  if key == "metadata" { "-{key}:s:{specifier}" } else { "-{key}:{specifier}" }
+  if key is "metadata" | "map_metadata" { "-{key}:s:{specifier}" } else { "-{key}:{specifier}" }
 }
 
 // What both forms of the arguments guarantee. The path is where the text is saved, if it is.
@@ -330,7 +330,7 @@ spec fn option_items(options: [CommandOption], stream: List<u8>?) -> List<Item> 
 
 spec fn option_item(option: CommandOption, stream: List<u8>?) -> Item {
   specifier: List<u8>? = if stream is some(name) {
-    if option.key == "metadata" { "s:" + name } else { name }
+    if option.key == "metadata" or option.key == "map_metadata" { "s:" + name } else { name }
   } else {
     none
   }
