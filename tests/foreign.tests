@@ -1,6 +1,6 @@
 // A stream that's given to the wrong graph must never be taken for a different one.
 
-import filtergraph { Built, CommandOption, Filter, Graph, Kind, Stream }
+import filtergraph { Built, CommandOption, FileStream, Filter, Graph, Kind, Stream }
 import ./reader
 
 test "another graph's track isn't taken for a different file's" {
@@ -60,6 +60,45 @@ test "two inputs are the same file only if their names and all their options are
       }
     }
   }
+}
+
+fn expect_refused(edit graph: Graph, stream: Stream) {
+  before = graph.build()
+  expect graph.apply(Filter("f", [stream.kind], [stream.kind]), [stream]) fails :unknown_stream
+  expect graph.add_output("theirs", stream) fails :unknown_stream
+  expect graph.add_output_file("b.mp4", [FileStream { stream }]) fails :unknown_stream
+  expect graph.build() == before
+}
+
+// In the next three tests, the odd word was made up to give both streams one 64-bit xxHash.
+test "a made-up name doesn't pass for another" {
+  var made_up = Graph(), holiday = Graph(), twin = Graph()
+  forged = made_up.add_input("RvuRUah3SYlILy3.mp4").video()
+  picture = holiday.add_input("holiday-in-rome.mp4").video()
+  expect_refused(edit made_up, picture)
+  expect_refused(edit holiday, forged)
+
+  _ = twin.add_input("holiday-in-rome.mp4")
+  expect twin.add_output("picture", picture) succeeds
+}
+
+test "nor does a made-up option of an input" {
+  var graph = Graph(), other = Graph()
+  _ = graph.add_input("a.mp4", [CommandOption("ss", :text("9e9j4SiMvQWfG"))])
+  expect_refused(edit graph, other.add_input("a.mp4", [CommandOption("ss", :int(10))]).video())
+}
+
+test "nor does a made-up filter, or a made-up option of one" {
+  sine = Filter("sine", [], [:audio])
+  pairs = [
+    (sine, Filter("eE24i1IkAXOnJ4y8", [], [:audio])),
+    (sine.option("freq", :int(440)), sine.option("freq", :text("LZlVdIJLsOej5E"))),
+  ]
+
+  (real, made_up) = pairs[each(0, 1)]
+  var graph = Graph(), other = Graph()
+  _ = graph.apply(made_up, [])
+  expect_refused(edit graph, other.apply(real, []))
 }
 
 // There are few choices, so that two steps often differ in just one.
