@@ -5,7 +5,7 @@
 
 ## Rules that must always hold
 1. Every internal label is produced once and consumed once, however often I use a stream, and even if I never use it.
-2. A filter gets the streams that I connected to it, in the order that I declared, and a stream from another graph is never taken for a different one. My input files and my outputs keep their order too.
+2. A filter gets the streams that I connected to it, in the order that I declared, and a stream from another graph is never taken for a different one, even if a stranger makes up a name, an option or a filter. My input files and my outputs keep their order too.
 3. A sound stream is never connected to a picture input, nor a picture stream to a sound input.
 4. An option's value reaches its filter unchanged, whatever separators, quotes or spaces it has.
 5. Nothing that I put in a name or a value can add a filter, an option or a connection.

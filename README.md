@@ -173,7 +173,7 @@ The proofs cover each call, the text and the mappings that `build` returns, and 
 - They cover the calls that return. Four conditions that only a bug in the package could break are checked at run time, by a `panic`: an escaped text is still valid UTF-8, a splitter's count is a valid option, a stream's count of readers fits in a `Size`, and each link that enters the graph comes from a file. One counter is checked for overflow too.
 
 ## What's only tested
-- Telling another graph's stream from your own. Wherever a rule above says that a call takes just the graph's streams, it relies on this check. It compares 64-bit hashes, so it catches mistakes, but it's easy to make up a file name that fools it.
+- Telling another graph's stream from your own. Wherever a rule above says that a call takes just the graph's streams, it relies on this check. It compares SHA-256 hashes of how each stream is made, so a name, an option or a filter that fooled it would take a collision of SHA-256, which nobody is known to be able to find. It uses Stet's `sha256`, which is marked experimental, as no cryptographer has read it.
 - How floats and durations are spelled: a finite one is a plain decimal with no exponent, and reads back as the same number. It's proved that the spelling then reaches the filter or the arguments.
 - That the text is no longer than it needs to be: every straight run is joined, and there's no needless splitter or sink.
 - The order of an input's tracks, how the labels between filters are numbered, how a suffix ends, and which error and message a refusal has.

@@ -1,6 +1,6 @@
 // The parts of a network as its caller sees it, where a stream can be used any number of times.
 
-import xxh
+import sha256
 import ./command_options { CommandOption }
 import ./filter { Filter, Kind }
 
@@ -23,8 +23,8 @@ internal type Source = track(input: Size, track: Size) | pad(node: Size, pad: Si
 
 // A hash of a file's name and options, or of a filter and all that leads into it. By this a graph
 // tells its own streams from another's. An id for the whole graph wouldn't do, since a copy would
-// get it too.
-internal type Fingerprint = distinct u64
+// get it too. Names can come from strangers, so the hash is a cryptographic one, and is kept whole.
+internal type Fingerprint { digest: [u8; 32] }
 
 internal fn file_fingerprint(name: Str, options: [CommandOption] = []) -> Fingerprint {
   // An option has no NUL, and its key is never empty. A name can hold anything, so it comes last.
@@ -36,17 +36,18 @@ internal fn file_fingerprint(name: Str, options: [CommandOption] = []) -> Finger
   }
 
   description.add("\0{name}")
-  Fingerprint(xxh.xxh64(description))
+  Fingerprint { digest: sha256.sha256(description) }
 }
 
 fn filter_fingerprint(filter: Filter, inputs: [Stream]) -> Fingerprint {
-  // A filter's notation has no NUL, so the parts can't run together.
-  var description = filter.notation()
+  // A filter's notation has no NUL and a fingerprint has one size, so the parts can't run together.
+  var description = filter.notation().into_bytes()
   for stream in inputs {
-    description.add("\0{stream.kind} {stream.source} {u64(stream.fingerprint)}")
+    description.extend("\0{stream.kind} {stream.source} ")
+    description.extend(stream.fingerprint.digest)
   }
 
-  Fingerprint(xxh.xxh64(description))
+  Fingerprint { digest: sha256.sha256(description) }
 }
 
 // Returns one of the input's picture streams, counting from 0.
