@@ -140,10 +140,6 @@ fn Built.find_files_streams(self) -> Set<Size>? {
         == max(0, count_alike(streams, mapping) - @outputs[..done].count_of(mapping))
     }
 
-    invariant every at: Size {
-      found.has(at) == (at < done and is_among_first(streams, @outputs, at))
-    }
-
     if edit unfound.get(output) is some(count) and count > 0 {
       count -= 1
       found.add(done)
