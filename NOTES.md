@@ -37,6 +37,7 @@
 - A command option is written as `-key`, and then any value as one argument, spelled like a filter's and never escaped. Order and repeated keys are kept.
 - A command option's key follows the rule for a filter's, and starts with a letter or a digit. These are refused, since they change connections: `i`, `map`, `vn`, `an`, `vf`, `af`, `filter`, `filter_script`, `lavfi`, `filter_complex` and `filter_complex_script`.
 - An input's options go just before its `-i`. The same name with different options is a different file, when telling another graph's stream from mine. Options are compared as they're written, so their order counts, and the integer 10 is the same as the text `10`.
+- When telling another graph's stream from mine, a filter is the same if its name, its options and the streams that it reads are. What was declared for its other outputs doesn't count, since that isn't passed to FFmpeg.
 - Each stream of an output file is the graph's next output, and is named after its file. One stream may go to several files, or twice to one.
 - The arguments are the inputs, the text if any, each output file in declared order, and last the `-map`s of outputs that belong to no file. A file is its options, then each stream's `-map` and options, then its name.
 - A stream's key gets `:v:N` or `:a:N` added, where N counts that file's streams of that kind from 0. For `metadata` and `map_metadata` it's `:s:v:N` or `:s:a:N`.

@@ -92,7 +92,7 @@ graph.add_output_file("-", [FileStream { stream: measured }], [CommandOption("f"
 ```
 
 ## A long text
-Linux won't start a program with an argument of 131,072 bytes or more, and says "Argument list too long". An edit of some 800 cuts has a text that long. `arguments()` passes the text as one argument at any size, so save it yourself, unchanged, and give its path instead. This form needs FFmpeg 7 or later.
+Linux won't start a program with an argument of 131,072 bytes or more, and says "Argument list too long". A talk that's cut into some 800 pieces has a text that long, and `arguments()` passes the text as one argument at any size. For such a job, save the text yourself, unchanged, and give its path instead. This form needs FFmpeg 7 or later.
 
 ```stet
 built = graph.build()
@@ -178,6 +178,6 @@ The proofs cover each call, the text and the mappings that `build` returns, and 
 - That the text is no longer than it needs to be: every straight run is joined, and there's no needless splitter or sink.
 - The order of an input's tracks, how the labels between filters are numbered, how a suffix ends, and which error and message a refusal has.
 - That programs written before there were output files still compile. One kind doesn't: a pattern that takes a whole `Built` apart now needs a `..`.
-- Size. test/large.stet builds graphs of 200,000 filters, output files, streams in one file or outputs whose names clash, in under a second each.
+- Size. test/large.stet builds graphs of 200,000 filters, output files, streams in one file or outputs whose names clash, and edits a result of that size, in under a second each.
 
 The tests also cover much of what's proved, by other means. They declare generated networks and commands, with options, reused filters and refused calls, read the text and the arguments back with readers of their own, and compare those with what was declared.
