@@ -1,7 +1,7 @@
 // A caller may remove, insert and reorder a result's outputs that belong to no file.
 
 import filtergraph { Built, FileStream, Filter, Graph, OutputMapping }
-import json { Json }
+import ./shorthand { read_saved }
 
 fn two_languages() -> Built {
   var graph = Graph()
@@ -79,9 +79,6 @@ test "a file's stream that's changed where it stands is still mapped just once" 
   expect redirected.arguments().join(" ").ends_with("[out0] -map 0:v:1 b.mp4 -map 0:a:0 -map 0:a:1")
 }
 
-data Job { built: Built }
-Job is Json
-
 test "a result with a file can be saved, read and then edited" {
   saved = """
     \{"built": \{
@@ -100,7 +97,7 @@ test "a result with a file can be saved, read and then edited" {
     }}
     """
 
-  var built = json.decode<Job>(saved).built
+  var built = read_saved(saved)
   _ = built.outputs.remove(0)
   expect built.arguments().join(" ") == "-i a.mp4 -map 0:v:0 b.mp4 -map 0:a:1"
 }

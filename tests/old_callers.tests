@@ -4,7 +4,7 @@
 import filtergraph {
   Built, ConnectError, Graph, InputMapping, OptionError, OutputMapping, Track, Value,
 }
-import json { Json }
+import ./shorthand { read_saved }
 
 fn remux() -> Built fails ConnectError {
   var graph = Graph()
@@ -33,9 +33,6 @@ test "a mapping can be taken apart and printed" {
   expect "{built}".contains(`[OutputMapping { name: "sound", kind: audio, selector: "0:a:0" }]`)
 }
 
-data Job { built: Built }
-Job is Json
-
 test "a result that was saved can be read" {
   saved = """
     \{"built": \{
@@ -47,7 +44,7 @@ test "a result that was saved can be read" {
     }}
     """
 
-  expect json.decode<Job>(saved).built == remux()
+  expect read_saved(saved) == remux()
 }
 
 test "a match needs no more arms" (connect: ConnectError, option: OptionError, value: Value) {

@@ -1,20 +1,5 @@
-import filtergraph { CommandOption, FileMapping, FileOutput, FileStream, Filter, Graph, Stream }
-
-// Each setting is `key=value`, or a key alone.
-fn options(settings: [Str]) -> List<CommandOption> {
-  settings.map(setting => {
-    (key, value) = setting.cut('=')
-    if value is some(text) { CommandOption(key, :text(text)) } else { CommandOption(key) }
-  })
-}
-
-fn to_file(stream: Stream, settings: [Str] = []) -> FileStream {
-  FileStream { stream, options: options(settings) }
-}
-
-fn expect_arguments(graph: Graph, lines: [Str]) {
-  expect graph.build().arguments() == lines.join(" ").split(' ').map(word => "{word}")
-}
+import filtergraph { CommandOption, FileMapping, FileOutput, Filter, Graph, Stream }
+import ./shorthand { expect_arguments, options, to_file }
 
 test "two renditions share a picture and a sound" {
   var graph = Graph()
@@ -29,7 +14,7 @@ test "two renditions share a picture and a sound" {
 
   expect graph.build().outputs.map(output => output.name)
     == ["720.mp4", "720.mp4", "360.mp4", "360.mp4"]
-  expect_arguments(graph, [
+  expect_arguments(graph.build(), [
     "-ss 1.5 -i talk.mp4 -filter_complex",
     "[0:v:0]split=outputs=2[v0][v1];[v0]scale=w=-2:h=720[out0];[v1]scale=w=-2:h=360[out2];[0:a:0]loudnorm,asplit=outputs=2[out1][out3]",
     "-movflags +faststart -map [out0] -c:v:0 libx264 -b:v:0 3M -map [out1] -c:a:0 aac 720.mp4",
@@ -49,7 +34,7 @@ test "a file can copy its sound, if its filtered picture has a codec of its own"
   }
 
   graph.add_output_file("out.mp4", [to_file(picture, ["c=libx264"]), sound], copying)
-  expect_arguments(graph, [
+  expect_arguments(graph.build(), [
     "-i talk.mp4 -loop 1 -i logo.png -filter_complex [0:v:0][1:v:0]overlay[out0]",
     "-shortest -c copy -map [out0] -c:v:0 libx264 -map 0:a:0 out.mp4",
   ])
@@ -110,14 +95,14 @@ test "map_metadata gets an s on a stream, and nothing on a file or an input" {
   sound = graph.apply(Filter.audio("loudnorm"), [film.audio(1)])
   streams = [to_file(film.video()), to_file(sound, ["map_metadata=0:s:a:1"])]
   graph.add_output_file("b.mkv", streams, [CommandOption("map_metadata", :int(-1))])
-  expect_arguments(graph, [
+  expect_arguments(graph.build(), [
     "-i a.mp4 -filter_complex [0:a:1]loudnorm[out0]",
     "-map_metadata -1 -map 0:v:0 -map [out0] -map_metadata:s:a:0 0:s:a:1 b.mkv",
   ])
 
   var other = Graph()
   _ = other.add_input("a.mp4", options(["map_metadata=0"]))
-  expect_arguments(other, ["-map_metadata 0 -i a.mp4"])
+  expect_arguments(other.build(), ["-map_metadata 0 -i a.mp4"])
 }
 
 // The flipped picture goes to an output with no file, and then to b.mp4.
@@ -132,7 +117,7 @@ test "an output with no file is mapped last, even if it has a file's name" {
   var graph = Graph()
   (name, label) = each(("mine", "mine"), ("b.mp4", "b_mp4"))
   _ = add_mirror(edit graph, name)
-  expect_arguments(graph, [
+  expect_arguments(graph.build(), [
     "-i a.mp4 -filter_complex [0:v:0]hflip,split=outputs=2[{label}][out1]",
     "-map [out1] b.mp4 -map [{label}]",
   ])
@@ -148,7 +133,7 @@ test "several files can be called -, as for measuring" {
   measured = graph.apply(Filter.audio("volumedetect"), [clip.audio()])
   graph.add_output_file("-", [to_file(measured)], options(["f=null"]))
   graph.add_output_file("-", [to_file(clip.video())], options(["f=null"]))
-  expect_arguments(graph, [
+  expect_arguments(graph.build(), [
     "-i a.mp4 -filter_complex [0:a:0]volumedetect[out0]",
     "-f null -map [out0] - -f null -map 0:v:0 -",
   ])
