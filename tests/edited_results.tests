@@ -1,7 +1,7 @@
 // A caller may remove, insert and reorder a result's outputs that belong to no file.
 
 import filtergraph { Built, FileStream, Filter, Graph, OutputMapping }
-import ./shorthand { read_saved }
+import ./shorthand { expect_arguments, read_saved }
 
 fn two_languages() -> Built {
   var graph = Graph()
@@ -36,6 +36,17 @@ test "moving an output past a file's stream moves just its -map, in both forms" 
   expect built.arguments().join(" ") == "{up_to_the_file} -map 0:a:1 -map 0:a:0"
   expect built.arguments_with_text_file("g.txt").join(" ")
     == "-i a.mp4 -/filter_complex g.txt -map [out0] b.mp4 -map 0:a:1 -map 0:a:0"
+}
+
+test "an edit leaves the text alone" {
+  var graph = Graph()
+  film = graph.add_input("a.mp4")
+  graph.add_output("p", graph.apply(Filter.video("hflip"), [film.video()]))
+  graph.add_output_file("b.mp4", [FileStream { stream: film.audio() }])
+
+  var built = graph.build()
+  _ = built.outputs.remove(0)
+  expect_arguments(built, ["-i a.mp4 -filter_complex [0:v:0]hflip[p] -map 0:a:0 b.mp4"])
 }
 
 // The picture is both an output called b.mp4 and the one stream of the file b.mp4.
@@ -77,6 +88,13 @@ test "a file's stream that's changed where it stands is still mapped just once" 
 
   redirected.files[0].outputs[0].mapping.selector = "0:v:1"
   expect redirected.arguments().join(" ").ends_with("[out0] -map 0:v:1 b.mp4 -map 0:a:0 -map 0:a:1")
+}
+
+// README.md calls this edit unsafe. The French sound moves up to that position, and isn't mapped.
+test "if a file's stream is missing, its position decides" {
+  var built = two_languages()
+  _ = built.outputs.remove(1)
+  expect_arguments(built, [up_to_the_file, "-map 0:a:0"])
 }
 
 test "a result with a file can be saved, read and then edited" {

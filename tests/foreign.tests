@@ -1,6 +1,6 @@
 // A stream that's given to the wrong graph must never be taken for a different one.
 
-import filtergraph { Built, CommandOption, FileStream, Filter, Graph, Kind, Stream }
+import filtergraph { Built, CommandOption, FileStream, Filter, Graph, Kind, Stream, Value }
 import ./reader
 
 test "another graph's track isn't taken for a different file's" {
@@ -60,6 +60,20 @@ test "two inputs are the same file only if their names and all their options are
       }
     }
   }
+}
+
+// Whether a graph whose input starts at this time takes the picture of one that starts at 10.
+fn takes_picture_from_ten(start: Value) -> Bool {
+  var graph = Graph(), other = Graph()
+  _ = graph.add_input("a.mp4", [CommandOption("ss", start)])
+  picture = other.add_input("a.mp4", [CommandOption("ss", :int(10))]).video()
+  graph.add_output("picture", picture) catch :unknown_stream { return false }
+  true
+}
+
+test "options are compared as they're written" {
+  expect takes_picture_from_ten(:text("10")) and takes_picture_from_ten(:duration(10s))
+  expect not takes_picture_from_ten(:text("10.0"))
 }
 
 fn expect_refused(edit graph: Graph, stream: Stream) {

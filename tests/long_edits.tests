@@ -54,6 +54,15 @@ fn unfiltered() -> Built {
 
 expect unfiltered().arguments_with_text_file("g.txt") == ["-i", "a.mp4", "-map", "0:v:0", "b.mp4"]
 
+test "a path is passed as it stands" {
+  var graph = Graph()
+  film = graph.add_input("a.mp4")
+  graph.add_output("p", graph.apply(Filter.video("hflip"), [film.video()]))
+  graph.add_output_file("b.mp4", [FileStream { stream: film.audio() }])
+  expect graph.build().arguments_with_text_file("-my file:1")
+    == ["-i", "a.mp4", "-/filter_complex", "-my file:1", "-map", "0:a:0", "b.mp4", "-map", "[p]"]
+}
+
 test "a path that's empty or has a NUL is refused, even if there are no filters" {
   for built in [long_edit(), unfiltered()] {
     for path in ["", "\0", "g\0.txt"] {

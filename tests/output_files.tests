@@ -89,6 +89,25 @@ test "each kind of stream is numbered by itself, and a value is one argument" {
     ].join("|")
 }
 
+test "one sound can be in a file twice, with different options" {
+  var graph = Graph()
+  film = graph.add_input("a.mp4")
+  sound = graph.apply(Filter.audio("volume"), [film.audio()])
+  streams = [to_file(sound, ["b=64k"]), to_file(film.video()), to_file(sound, ["b=192k"])]
+  graph.add_output_file("b.mkv", streams)
+  expect_arguments(graph.build(), [
+    "-i a.mp4 -filter_complex [0:a:0]volume,asplit=outputs=2[out0][out1]",
+    "-map [out0] -b:a:0 64k -map 0:v:0 -map [out1] -b:a:1 192k b.mkv",
+  ])
+}
+
+test "a stream's number can have two digits" {
+  var graph = Graph()
+  sound = graph.add_input("a.mp4").audio()
+  graph.add_output_file("b.mkv", List.filled(10, to_file(sound)) + [to_file(sound, ["c=copy"])])
+  expect_arguments(graph.build(), ["-i a.mp4 {"-map 0:a:0 ".repeat(11)}-c:a:10 copy b.mkv"])
+}
+
 test "map_metadata gets an s on a stream, and nothing on a file or an input" {
   var graph = Graph()
   film = graph.add_input("a.mp4")

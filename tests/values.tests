@@ -1,5 +1,6 @@
 import filtergraph { BadFilterName, CommandOption, Filter, Graph }
 import ./reader
+import ./shorthand { expect_arguments }
 
 // The value is tried first and last among a filter's options, and before each thing that can follow
 // them: a comma, a label, a semicolon and the end of the text.
@@ -43,6 +44,13 @@ test "a tiny float has no exponent, in a command option or a filter's" {
   expect graph.build().arguments().join(" ")
     == "-ss 0.00000000000000005551115123125783 -i a.mp4"
       + " -filter_complex [0:v:0]trim=start=0.0000001[p] -map [p]"
+}
+
+test "negative zero has no sign in a command option, and infinity is a word" {
+  var graph = Graph()
+  options = [CommandOption("ss", :float(-0.0)), CommandOption("t", :float(F64.infinity()))]
+  graph.add_output("p", graph.add_input("a.mp4", options).video())
+  expect_arguments(graph.build(), ["-ss 0 -t Infinity -i a.mp4 -map 0:v:0"])
 }
 
 // With a = "x;negate", the text would be `sws_flags=a=x\;negate`, where FFmpeg ignores the
