@@ -3,13 +3,10 @@
 
 import filtergraph { CommandOption, FileStream, Filter, Graph, Kind, OutputFileError, Stream }
 import random
-import ./reader
+import ./reader { ParsedFilter }
+import ./tracer { Signal, Tracer, adapter_outputs, track_signal }
 
 data Setting { key: Text, value: Text? }
-
-// A source is a track's specifier, or a filter's name. A filter is named after the kind that it
-// writes, with a number of its own.
-data Signal { source: Text, kind: Kind }
 data Mapped { signal: Signal, settings: List<Setting> = [] }
 data File { name: Text, settings: List<Setting> = [], streams: List<Mapped> = [] }
 
@@ -123,7 +120,7 @@ fn Job.refusal(self, file: File) -> OutputFileError? {
       if setting.key == "c" or setting.key == "codec" { codec = setting.value }
     }
 
-    if codec == "copy" and not stream.signal.source.has(':') { return :copied_from_filter(at) }
+    if codec == "copy" and stream.signal.is_from_filter() { return :copied_from_filter(at) }
   }
 
   none
@@ -155,7 +152,7 @@ fn options_of(settings: [Setting]) -> List<CommandOption> {
 // Options pile up until a file's name, and then they're all that file's. `saved` has each text that
 // the caller has saved, by its path.
 fn read_command(arguments: [Text], saved: Map<Text, Text> = Map()) -> Command {
-  var command = Command {}, labels = Map<Text, Signal>(), rest = arguments.reversed()
+  var command = Command {}, tracer = Tracer<Signal>.new(track_signal), rest = arguments.reversed()
   while rest.pop() is some(argument) {
     if argument == "-" or not argument.starts_with("-") {
       command.files.push(command.take_pending(argument))
@@ -172,17 +169,14 @@ fn read_command(arguments: [Text], saved: Map<Text, Text> = Map()) -> Command {
     value = rest.pop() else panic("{argument} needs a value")
     match argument {
       "-i" => command.inputs.push(command.take_pending(value))
-      "-filter_complex" => labels = open_labels(value)
-      "-/filter_complex" => labels = open_labels(saved[value])
-      "-map" => {
-        signal = consume(edit labels, value.trim_prefix("[").trim_suffix("]"))
-        command.pending.streams.push(Mapped { signal })
-      }
+      "-filter_complex" => tracer.follow(reader.parse(value), outputs_of)
+      "-/filter_complex" => tracer.follow(reader.parse(saved[value]), outputs_of)
+      "-map" => command.pending.streams.push(Mapped { signal: tracer.map(value) })
       else => panic("nobody declared {argument}")
     }
   }
 
-  expect labels.is_empty()
+  expect not tracer.has_open_labels()
   command
 }
 
@@ -213,33 +207,14 @@ fn File.set(edit self, setting: Setting, prefix: Str, specifier: Str?) {
   expect matches == 1
 }
 
-// Returns what each label carries, for those that the text produces and doesn't consume.
-fn open_labels(text: Str) -> Map<Text, Signal> {
-  var labels = Map<Text, Signal>(), signal: Signal? = none
-  for filter in reader.parse(text) {
-    for label in filter.input_labels { signal = consume(edit labels, label) }
-    if not filter.name.ends_with("split") {
-      signal = Signal {
-        source: filter.name,
-        kind: if filter.name.starts_with("video") { :video } else { :audio },
-      }
-    }
-
-    for label in filter.output_labels {
-      expect not labels.has(label)
-      labels[label] = signal else panic("a splitter has an input")
-    }
+// A filter is named after the kind that it writes, with a number of its own. Its output goes by
+// that name.
+fn outputs_of(filter: ParsedFilter, inputs: [Signal]) -> List<Signal> {
+  for kind in Kind.all {
+    if filter.name.starts_with(kind.name) { return [Signal { source: filter.name, kind }] }
   }
 
-  labels
-}
-
-fn consume(edit labels: Map<Text, Signal>, label: Str) -> Signal {
-  if label.split(':').get(1) is some(letter) {
-    return Signal { source: label, kind: if letter == "v" { :video } else { :audio } }
-  }
-
-  labels.swap_remove(label) else panic("{label} is consumed twice, or never produced")
+  adapter_outputs(filter, inputs)
 }
 
 fn expect_reads_back(actions: [Action]) {

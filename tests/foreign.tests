@@ -1,7 +1,10 @@
 // A stream that's given to the wrong graph must never be taken for a different one.
 
-import filtergraph { Built, CommandOption, FileStream, Filter, Graph, Kind, Stream, Value }
+import filtergraph {
+  Built, CommandOption, FileStream, Filter, Graph, InputMapping, Kind, Stream, Value,
+}
 import ./reader
+import ./tracer { Tracer }
 
 test "another graph's track isn't taken for a different file's" {
   var trailer = Graph(), graph = Graph()
@@ -152,27 +155,27 @@ fn filtered(name: Str, level: Str, inputs: [Text], pad: Int) -> Text {
   "{name}={level}({inputs.join(", ")})#{pad}"
 }
 
-// Reads the text back, and says what the first output would hold.
-fn content_of_output(built: Built) -> Text {
-  var contents = Map<Text, Text>(), chained = List<Text>()
-  for input in built.inputs {
-    for track in input.tracks {
-      contents[track.specifier] = "{input.name}:{track.kind.name[..1]}:{track.number}"
-    }
+// Finds the track among the result's inputs, and says which file's it is.
+fn content_of_track(inputs: List<InputMapping>, specifier: Str) -> Text {
+  for input in inputs {
+    track = input.tracks.first_where(it => it.specifier == specifier) else continue
+    return "{input.name}:{track.kind.name[..1]}:{track.number}"
   }
 
-  for filter in reader.parse(built.text) {
-    inputs = filter.input_labels.map(label => contents[label]) + chained
-    outputs = List.filled_by(filter.output_labels.size + Int(filter.is_continued), pad => {
+  panic("no input lists {specifier}")
+}
+
+// Reads the text back, and says what the first output would hold.
+fn content_of_output(built: Built) -> Text {
+  var tracer = Tracer<Text>.new(content_of_track(built.inputs, _))
+  tracer.follow(reader.parse(built.text), (filter, inputs) => {
+    List.filled_by(filter.output_labels.size + Int(filter.is_continued), pad => {
       if filter.name.ends_with("split") { return inputs[0] }
       filtered(filter.name, filter.options[0].1, inputs, pad)
     })
+  })
 
-    for pad, label in filter.output_labels { contents[label] = outputs[pad] }
-    chained = copy outputs[filter.output_labels.size..]
-  }
-
-  contents[built.outputs[0].selector.trim_prefix("[").trim_suffix("]")]
+  tracer.map(built.outputs[0].selector)
 }
 
 // Offers the stream as an output and to a filter. Both have to refuse it, or else get its content.

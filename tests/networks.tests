@@ -4,10 +4,7 @@
 import filtergraph { Built, ConnectError, Filter, Graph, Kind, Stream }
 import random
 import ./reader { ParsedFilter }
-
-// A source is a track's specifier, or a use's position and pad, as in "3#1". Two uses that are
-// alike in every way can't be told apart in the text, so both go by the position of the first.
-data Signal { source: Text, kind: Kind }
+import ./tracer { Signal, Tracer, adapter_outputs, track_signal }
 
 // One use of a filter.
 data Use { name: Text, options: List<(Text, Text)>, inputs: List<Signal> }
@@ -195,6 +192,8 @@ fn Network.declared(self, name: Str) -> read Declared? {
   @filters.first_where(declared => declared.name == name)
 }
 
+// A filter's output goes by its use's position and its pad, as in "3#1". Two uses that are alike in
+// every way can't be told apart in the text, so both go by the position of the first.
 fn Network.signals_from(self, use: Use) -> List<Signal> {
   at = @uses.find(use) else panic("nobody declared {use}")
   declared = @declared(use.name) else panic("each use is of a declared filter")
@@ -202,25 +201,6 @@ fn Network.signals_from(self, use: Use) -> List<Signal> {
     source: "{at}#{pad}",
     kind: declared.outputs[pad],
   })
-}
-
-// Follows signals through a parsed graph. A label is open from when it's written until it's read.
-type Tracer { seen: Set<Text> = Set(), open: Map<Text, Signal> = Map() }
-
-fn Tracer.write(edit self, label: Str, signal: Signal) {
-  expect not @seen.has(label)
-  @seen.add(label)
-  @open[label] = signal
-}
-
-fn Tracer.read(edit self, label: Str) -> Signal {
-  if track_signal(label) is some(signal) { @write(label, signal) }
-  @open.swap_remove(label) else panic("{label} is read twice, or before it's written")
-}
-
-fn track_signal(specifier: Str) -> Signal? {
-  kind = try specifier.split(':').get(1)
-  Signal { source: specifier, kind: if kind == "v" { :video } else { :audio } }
 }
 
 // Checks what a filter reads, and returns what it writes. If it's one of the caller's, it's added
@@ -231,48 +211,26 @@ fn Network.outputs_of(
   inputs: [Signal],
   edit found: List<Use>,
 ) -> List<Signal> {
-  if @declared(filter.name) is not none {
-    use = Use { name: filter.name, options: filter.options, inputs: copy inputs }
-    found.push(use)
-    return @signals_from(use)
-  }
-
-  expect inputs.size == 1
-  prefix = if inputs[0].kind == :audio { "a" } else { "" }
-  if filter.name == "{prefix}nullsink" { return [] }
-  expect filter.name == "{prefix}split" and filter.options[0].0 == "outputs"
-  count = filter.options[0].1.to_int() else panic("a splitter has a count")
-  expect count >= 2
-  List.filled(count, inputs[0])
+  if @declared(filter.name) is none { return adapter_outputs(filter, inputs) }
+  use = Use { name: filter.name, options: filter.options, inputs: copy inputs }
+  found.push(use)
+  @signals_from(use)
 }
 
 fn Network.check(self) {
   built = @graph.build()
   parsed = reader.parse(built.text)
-  var tracer = Tracer {}, chained = List<Signal>(), found = List<Use>()
-  for filter in parsed {
-    // Labeled links take a filter's first pads, and those from the chain take the rest.
-    var inputs = List<Signal>()
-    for label in filter.input_labels { inputs.push(tracer.read(label)) }
-    outputs = @outputs_of(filter, inputs + chained, edit found)
-    for pad, label in filter.output_labels { tracer.write(label, outputs[pad]) }
-    chained = copy outputs[filter.output_labels.size..]
-    expect filter.is_continued == not chained.is_empty()
-  }
+  var tracer = Tracer<Signal>.new(track_signal), found = List<Use>()
+  tracer.follow(parsed, (filter, inputs) => @outputs_of(filter, inputs, edit found))
 
   expect built.outputs.size == @outputs.size
   for at, output in built.outputs {
-    signal = if output.selector.strip_prefix("[") is some(label) {
-      some(tracer.read(label.trim_suffix("]")))
-    } else {
-      track_signal(output.selector)
-    }
-
+    signal = tracer.map(output.selector)
     expect signal == @outputs[at] and output.kind == @outputs[at].kind
     expect output.name == @output_names[at]
   }
 
-  expect tracer.open.is_empty()
+  expect not tracer.has_open_labels()
   @check_nothing_is_wasted(parsed)
   @check_input_mappings(built)
   expect found.size == @uses.size
@@ -283,7 +241,7 @@ fn Network.check(self) {
 
 fn Network.check_nothing_is_wasted(self, parsed: [ParsedFilter]) {
   // There's one sink for each unused output, and so none on a splitter's spare branch.
-  unused = @streams.count(known => known.signal.source.has('#') and not known.is_used)
+  unused = @streams.count(known => known.signal.is_from_filter() and not known.is_used)
   expect parsed.count(filter => filter.name.ends_with("nullsink")) == unused
 
   // No label stands where a comma would do.
