@@ -24,21 +24,20 @@ table Key      | takes_value: Bool | prefix: Str {
 }
 
 // Names and values are the same few words, and most would mean something in another place.
-const words: List<Text> = [
-  "copy",
-  "a.mp4",
-  "b c.mp4",
-  "-",
-  "-i",
-  "-map",
-  "-c:v:0",
-  "[out0]",
-  "",
-  `it's a:b, \ `,
-  "a\0b",
-]
+table Word    | spelling: Str {
+  copy_codec  | "copy"
+  plain_name  | "a.mp4"
+  spaced_name | "b c.mp4"
+  dash        | "-"
+  input_flag  | "-i"
+  map_flag    | "-map"
+  stream_flag | "-c:v:0"
+  label       | "[out0]"
+  empty       | ""
+  separators  | `it's a:b, \ `
+  with_nul    | "a\0b"
+}
 
-type Word = Int where 0 <= it < words.size
 type Choices = List<(Key, Word)> where it.size <= 3
 type Picks = List<(u8, Choices)> where it.size <= 5
 
@@ -49,19 +48,19 @@ type Action =
   | add_file(Word, Choices, Picks)
 
 // A graph, beside a plain record of what it was told.
-type Job {
+type RecordedCommand {
   graph: Graph = Graph(),
   streams: List<(Stream, Signal)> = [],
   command: Command = Command {},
   output_names: List<Text> = [],
 }
 
-fn Job.perform(edit self, action: Action) {
+fn RecordedCommand.perform(edit self, action: Action) {
   match action {
     :add_input(name, choices) => {
       at = @command.inputs.size
-      input = @graph.add_input(words[name], options_of(settings_of(choices)))
-      @command.inputs.push(File { name: words[name], settings: settings_of(choices) })
+      input = @graph.add_input(name.spelling, options_of(settings_of(choices)))
+      @command.inputs.push(File { name: name.spelling, settings: settings_of(choices) })
       @streams.push((input.video(), Signal { source: "{at}:v:0", kind: :video }))
       @streams.push((input.audio(1), Signal { source: "{at}:a:1", kind: :audio }))
     }
@@ -73,20 +72,20 @@ fn Job.perform(edit self, action: Action) {
     }
     :add_output(name, pick) => {
       (stream, signal) = @picked(pick)
-      @graph.add_output(words[name], stream)
+      @graph.add_output(name.spelling, stream)
       @command.pending.streams.push(Mapped { signal })
-      @output_names.push(words[name])
+      @output_names.push(name.spelling)
     }
-    :add_file(name, choices, picks) => @add_file(words[name], settings_of(choices), picks)
+    :add_file(name, choices, picks) => @add_file(name.spelling, settings_of(choices), picks)
   }
 }
 
-fn Job.picked(self, pick: u8) -> (Stream, Signal) {
+fn RecordedCommand.picked(self, pick: u8) -> (Stream, Signal) {
   @streams[@streams.size - 1 - Int(pick) % @streams.size]
 }
 
 // A file that's refused isn't recorded, so the final check sees if it left anything behind.
-fn Job.add_file(edit self, name: Str, settings: List<Setting>, picks: Picks) {
+fn RecordedCommand.add_file(edit self, name: Str, settings: List<Setting>, picks: Picks) {
   var file = File { name, settings }, streams = List<FileStream>()
   for (pick, choices) in picks {
     (stream, signal) = @picked(pick)
@@ -105,7 +104,7 @@ fn Job.add_file(edit self, name: Str, settings: List<Setting>, picks: Picks) {
   for _ in picks { @output_names.push(name) }
 }
 
-fn Job.refusal(self, file: File) -> OutputFileError? {
+fn RecordedCommand.refusal(self, file: File) -> OutputFileError? {
   if file.name != "-" {
     if file.name.get(0) is none | some('-') or file.name.has(0) { return :bad_name(file.name) }
     if @command.files.any(earlier => earlier.name == file.name) {
@@ -129,12 +128,12 @@ fn Job.refusal(self, file: File) -> OutputFileError? {
 fn settings_of(choices: Choices) -> List<Setting> {
   var settings = List<Setting>()
   for (key, word) in choices {
-    if words[word].has(0) {
-      expect CommandOption(key.name, :text(words[word])) fails :nul_in_value(key.name)
+    if word.spelling.has(0) {
+      expect CommandOption(key.name, :text(word.spelling)) fails :nul_in_value(key.name)
     } else {
       settings.push(Setting {
         key: key.name,
-        value: if key.takes_value { words[word] } else { none },
+        value: if key.takes_value { word.spelling } else { none },
       })
     }
   }
@@ -218,20 +217,22 @@ fn outputs_of(filter: ParsedFilter, inputs: [Signal]) -> List<Signal> {
 }
 
 fn expect_reads_back(actions: [Action]) {
-  var job = Job {}
-  job.perform(:add_input(1, []))
-  for action in actions { job.perform(action) }
+  var recorded = RecordedCommand {}
+  recorded.perform(:add_input(:plain_name, []))
+  for action in actions { recorded.perform(action) }
 
-  built = job.graph.build()
-  expect read_command(built.arguments()) == job.command
-  for path in words.filter(word => not word.is_empty() and not word.has(0)) {
-    saved = Map.of_pairs([(path, built.text)])
-    expect read_command(built.arguments_with_text_file(path), saved) == job.command
+  built = recorded.graph.build()
+  expect read_command(built.arguments()) == recorded.command
+  for word in Word.all {
+    if word is :empty | :with_nul { continue }
+    path = word.spelling
+    saved = Map<Text, Text>.of_pairs([(path, built.text)])
+    expect read_command(built.arguments_with_text_file(path), saved) == recorded.command
   }
 
-  expect built.outputs.map(output => output.name) == job.output_names
+  expect built.outputs.map(output => output.name) == recorded.output_names
   expect built.files.map(file => (file.name, file.outputs.size))
-    == job.command.files.map(file => (file.name, file.streams.size))
+    == recorded.command.files.map(file => (file.name, file.streams.size))
   for file in built.files {
     for output in file.outputs {
       expect output.mapping == built.outputs[output.position] and output.mapping.name == file.name
@@ -248,23 +249,26 @@ test "so do those of a long command with many files" {
   for _ in 0..200 {
     var picks = List<(u8, Choices)>()
     for _ in 0..rng.below(6) { picks.push((u8(rng.below(8)), random_choices(edit rng))) }
-    word = rng.below(words.size)
+    word = random_word(edit rng)
     actions.push(match rng.below(8) {
       0 => :add_input(word, random_choices(edit rng))
       1 | 2 => :apply(u8(rng.below(4)), Kind.all[rng.below(2)])
       3 => :add_output(word, u8(rng.below(4)))
-      // The word at 3 is -, which can be used again and again.
-      else => :add_file(if rng.below(2) == 0 { 3 } else { word }, random_choices(edit rng), picks)
+      // A dash is the one name that can be used again and again.
+      else =>
+        :add_file(if rng.below(2) == 0 { :dash } else { word }, random_choices(edit rng), picks)
     })
   }
 
   expect_reads_back(actions)
 }
 
+fn random_word(edit rng: random.Rng) -> Word { Word.all[rng.below(Word.all.size)] }
+
 fn random_choices(edit rng: random.Rng) -> Choices {
   var choices = List<(Key, Word)>()
   for _ in 0..rng.below(4) {
-    choices.push((Key.all[rng.below(Key.all.size)], rng.below(words.size)))
+    choices.push((Key.all[rng.below(Key.all.size)], random_word(edit rng)))
   }
 
   choices

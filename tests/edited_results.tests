@@ -49,34 +49,37 @@ test "an edit leaves the text alone" {
   expect_arguments(built, ["-i a.mp4 -filter_complex [0:v:0]hflip[p] -map 0:a:0 b.mp4"])
 }
 
-// The picture is both an output called b.mp4 and the one stream of the file b.mp4.
+// The picture is both an output called b.mp4 and the one stream of the file b.mp4, and the sound
+// is declared between them.
 fn alike(is_file_first: Bool) -> Built {
   var graph = Graph()
   film = graph.add_input("a.mp4")
-  for step in if is_file_first { [2, 1, 0] } else { [0, 1, 2] } {
-    match step {
-      0 => graph.add_output("b.mp4", film.video())
-      1 => graph.add_output("x", film.audio())
-      else => graph.add_output_file("b.mp4", [FileStream { stream: film.video() }])
-    }
+  if is_file_first {
+    graph.add_output_file("b.mp4", [FileStream { stream: film.video() }])
+    graph.add_output("x", film.audio())
+    graph.add_output("b.mp4", film.video())
+  } else {
+    graph.add_output("b.mp4", film.video())
+    graph.add_output("x", film.audio())
+    graph.add_output_file("b.mp4", [FileStream { stream: film.video() }])
   }
 
   graph.build()
 }
 
 test "in an unedited result, an output that's just like a file's stream keeps its place" {
-  expect alike(false).arguments().join(" ") == "-i a.mp4 -map 0:v:0 b.mp4 -map 0:v:0 -map 0:a:0"
-  expect alike(true).arguments().join(" ") == "-i a.mp4 -map 0:v:0 b.mp4 -map 0:a:0 -map 0:v:0"
+  expect_arguments(alike(is_file_first: false), ["-i a.mp4 -map 0:v:0 b.mp4 -map 0:v:0 -map 0:a:0"])
+  expect_arguments(alike(is_file_first: true), ["-i a.mp4 -map 0:v:0 b.mp4 -map 0:a:0 -map 0:v:0"])
 }
 
 test "once a file's stream has moved, the first output that's just like it is the file's" {
-  var built = alike(each(false, true))
+  var built = alike(is_file_first: each(false, true))
   built.outputs.insert(0, OutputMapping { name: "y", kind: :audio, selector: "0:a:1" })
   expect built.arguments().join(" ") == "-i a.mp4 -map 0:v:0 b.mp4 -map 0:a:1 -map 0:a:0 -map 0:v:0"
 }
 
 test "an edit that moves no file's stream leaves such an output in its place" {
-  var built = alike(false)
+  var built = alike(is_file_first: false)
   built.outputs.push(OutputMapping { name: "y", kind: :audio, selector: "0:a:1" })
   expect built.arguments().join(" ") == "-i a.mp4 -map 0:v:0 b.mp4 -map 0:v:0 -map 0:a:0 -map 0:a:1"
 }
@@ -130,9 +133,9 @@ type Edit = remove(u8) | insert(at: u8, Name, Pick) | move(u8, to: u8)
 const names: List<Text> = ["-", "mine"]
 
 // A result, beside a plain record of which outputs belong to a file.
-type Draft { built: Built, is_in_file: List<Bool> }
+type EditedResult { built: Built, is_in_file: List<Bool> }
 
-fn Draft.new(declarations: [Declaration]) -> Draft {
+fn EditedResult.new(declarations: [Declaration]) -> EditedResult {
   var graph = Graph(), is_in_file = List<Bool>()
   film = graph.add_input("a.mp4")
   streams = [film.audio(0), film.audio(1), graph.apply(Filter.video("hflip"), [film.video()])]
@@ -149,10 +152,10 @@ fn Draft.new(declarations: [Declaration]) -> Draft {
     }
   }
 
-  Draft { built: graph.build(), is_in_file }
+  EditedResult { built: graph.build(), is_in_file }
 }
 
-fn Draft.perform(edit self, change: Edit) {
+fn EditedResult.perform(edit self, change: Edit) {
   match change {
     :remove(pick) => _ = @remove(pick)
     :insert(at, name, pick) =>
@@ -161,7 +164,7 @@ fn Draft.perform(edit self, change: Edit) {
   }
 }
 
-fn Draft.remove(edit self, pick: u8) -> OutputMapping? {
+fn EditedResult.remove(edit self, pick: u8) -> OutputMapping? {
   positions = @positions(false)
   if positions.is_empty() { return none }
   at = positions[Int(pick) % positions.size]
@@ -169,21 +172,21 @@ fn Draft.remove(edit self, pick: u8) -> OutputMapping? {
   @built.outputs.remove(at)
 }
 
-fn Draft.insert(edit self, place: u8, output: OutputMapping) {
+fn EditedResult.insert(edit self, place: u8, output: OutputMapping) {
   at = Int(place) % (@is_in_file.size + 1)
   @is_in_file.insert(at, false)
   @built.outputs.insert(at, output)
 }
 
-fn Draft.positions(self, is_in_file: Bool) -> List<Int> {
+fn EditedResult.positions(self, is_in_file: Bool) -> List<Int> {
   List.filled_by(@is_in_file.size, at => at).filter(at => @is_in_file[at] == is_in_file)
 }
 
-fn Draft.outputs(self, is_in_file: Bool) -> List<OutputMapping> {
+fn EditedResult.outputs(self, is_in_file: Bool) -> List<OutputMapping> {
   @positions(is_in_file).map(at => @built.outputs[at])
 }
 
-fn Draft.arguments(self, has_text_file: Bool) -> List<Text> {
+fn EditedResult.arguments(self, has_text_file: Bool) -> List<Text> {
   if has_text_file { @built.arguments_with_text_file("g.txt") } else { @built.arguments() }
 }
 
@@ -198,18 +201,18 @@ test "after any edits, the outputs that belong to no file are mapped last, and j
   edits: List<Edit>,
   has_text_file: Bool,
 ) {
-  var draft = Draft(declarations)
-  unedited = draft.arguments(has_text_file)
-  size = unedited.size - 2 * draft.outputs(false).size
-  expect unedited[size..] == maps(draft.outputs(false))
+  var edited = EditedResult(declarations)
+  unedited = edited.arguments(has_text_file)
+  size = unedited.size - 2 * edited.outputs(false).size
+  expect unedited[size..] == maps(edited.outputs(false))
 
   for change in edits {
-    draft.perform(change)
-    arguments = draft.arguments(has_text_file)
+    edited.perform(change)
+    arguments = edited.arguments(has_text_file)
     expect arguments[..size] == unedited[..size]
 
-    last = draft.outputs(false)
-    if last.any(output => draft.outputs(true).has(output)) {
+    last = edited.outputs(false)
+    if last.any(output => edited.outputs(true).has(output)) {
       expect arguments[size..].sorted() == maps(last).sorted()
     } else {
       expect arguments[size..] == maps(last)

@@ -129,9 +129,9 @@ type Steps = List<Step> where it.size <= 4
 // The content says how the stream is made, all the way back to the files.
 data KnownStream { stream: Stream, content: Text }
 
-type Draft { graph: Graph = Graph(), streams: List<KnownStream> = [] }
+type KnownGraph { graph: Graph = Graph(), streams: List<KnownStream> = [] }
 
-fn Draft.perform(edit self, step: Step) {
+fn KnownGraph.perform(edit self, step: Step) {
   match step {
     :add_input(name) => {
       input = @graph.add_input("file{name}")
@@ -195,22 +195,22 @@ fn is_accepted(graph: Graph, known: KnownStream) -> Bool {
 }
 
 // Two graphs start as copies, each takes a step of its own, and then they take the same ones again.
-fn expect_no_mix_up(before: [Step], ours: Step, theirs: Step, after: [Step]) {
-  var draft = Draft {}
-  draft.perform(:add_input(0))
-  for step in before { draft.perform(step) }
-  shared_count = draft.streams.size
+fn expect_no_mix_up(before: [Step], our_step: Step, their_step: Step, after: [Step]) {
+  var ours = KnownGraph {}
+  ours.perform(:add_input(0))
+  for step in before { ours.perform(step) }
+  shared_count = ours.streams.size
 
-  var other = copy draft
-  draft.perform(ours)
-  other.perform(theirs)
+  var theirs = copy ours
+  ours.perform(our_step)
+  theirs.perform(their_step)
   for step in after {
-    draft.perform(step)
-    other.perform(step)
+    ours.perform(step)
+    theirs.perform(step)
   }
 
-  for known in draft.streams { expect is_accepted(draft.graph, known) }
-  for at, known in other.streams { expect is_accepted(draft.graph, known) or at >= shared_count }
+  for known in ours.streams { expect is_accepted(ours.graph, known) }
+  for at, known in theirs.streams { expect is_accepted(ours.graph, known) or at >= shared_count }
 }
 
 test "a stream keeps its content in any graph that accepts it" (
