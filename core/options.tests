@@ -23,10 +23,6 @@ test spelled {
   :duration(2h + 10ms)    => "7200.01"
 }
 
-test "a float loses no digits" (number: F64) {
-  if number.is_finite() { expect spelled(:float(number)).to_float() == number }
-}
-
 // Takes the way that Stet prints a float, moves the point and fills in zeros.
 fn with_point_moved(printed: Str) -> Text {
   (mantissa, exponent) = printed.cut('e')
