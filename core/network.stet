@@ -26,7 +26,7 @@ internal type Source = track(input: Size, track: Size) | pad(node: Size, pad: Si
 // get it too. Names can come from strangers, so the hash is a cryptographic one, and is kept whole.
 internal type Fingerprint { digest: [u8; 32] }
 
-internal fn file_fingerprint(name: Str, options: [CommandOption] = []) -> Fingerprint {
+internal fn file_fingerprint(name: Str, options: [CommandOption]) -> Fingerprint {
   // An option has no NUL, and its key is never empty. A name can hold anything, so it comes last.
   var description = ""
   for option in options {

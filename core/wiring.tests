@@ -1,7 +1,7 @@
 import ./network { Input, file_fingerprint }
 
 fn clip() -> Input {
-  Input { index: 0, fingerprint: file_fingerprint("clip.mp4") }
+  Input { index: 0, fingerprint: file_fingerprint("clip.mp4", []) }
 }
 
 fn Wiring.filters(self) -> List<Text> { @steps.map(step => step.filter.notation()) }

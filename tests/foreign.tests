@@ -87,7 +87,8 @@ fn expect_refused(edit graph: Graph, stream: Stream) {
   expect graph.build() == before
 }
 
-// In the next three tests, the odd word was made up to give both streams one 64-bit xxHash.
+// The package once told streams apart by a 64-bit xxHash, and now uses SHA-256. In the next three
+// tests, the odd word was made up to give both streams the same xxHash, so that it can't come back.
 test "a made-up name doesn't pass for another" {
   var made_up = Graph(), holiday = Graph(), twin = Graph()
   forged = made_up.add_input("RvuRUah3SYlILy3.mp4").video()

@@ -111,7 +111,8 @@ test "they skip nothing for a name that only looks like one of them" {
     == "[0:v:0]split=outputs=2[v0][v1];[v0]hflip[v2];[v1][v2]hstack[{name}]"
 }
 
-// The ticket's rule, by bytes. In UTF-8, those from 0x80 to 0xbf continue a code point.
+// The rule under "Labels" in README.md: ASCII letters, digits and _ are kept, and each other code
+// point becomes one _. This goes by bytes, of which those from 0x80 to 0xbf continue a code point.
 fn spelled(name: Str) -> Text {
   var label = ""
   for byte in name.bytes {

@@ -13,7 +13,7 @@ fn cut(edit graph: Graph, stream: Stream, start: Int) -> Stream {
   graph.apply(restart, [graph.apply(trim, [stream])])
 }
 
-fn long_edit() -> Built {
+fn cut_up_talk() -> Built {
   var graph = Graph(), pieces = List<Stream>()
   talk = graph.add_input("talk.mp4")
   for piece in 0..900 {
@@ -31,8 +31,8 @@ fn long_edit() -> Built {
   graph.build()
 }
 
-test "a long edit has arguments that Linux can start" {
-  built = long_edit()
+test "a long text has arguments that Linux can start" {
+  built = cut_up_talk()
   expect built.text.size == 138_953
   arguments = built.arguments_with_text_file("my cuts.txt")
   expect arguments.all(argument => argument.size < 131_072)
@@ -41,7 +41,7 @@ test "a long edit has arguments that Linux can start" {
 }
 
 test "without a path, even a long text is an argument" {
-  built = long_edit()
+  built = cut_up_talk()
   expect built.arguments().join("|")
     == "-i|talk.mp4|-filter_complex|{built.text}|-map|[out0]|-map|[out1]|b.mp4"
 }
@@ -64,7 +64,7 @@ test "a path is passed as it stands" {
 }
 
 test "a path that's empty or has a NUL is refused, even if there are no filters" {
-  for built in [long_edit(), unfiltered()] {
+  for built in [cut_up_talk(), unfiltered()] {
     for path in ["", "\0", "g\0.txt"] {
       expect built.arguments_with_text_file(path) fails BadTextPath { path }
     }
