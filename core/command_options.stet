@@ -3,7 +3,8 @@
 
 import ./options { Value, is_key }
 
-// This is `data`, so that a result that holds one can still be printed, compared and encoded.
+// This is `data`, so that a caller can compare and encode a result that holds one. Only code inside
+// this package can put either in a string.
 pub data CommandOption { key: Text, value: Text? }
   where is_command_key(key) and not is_reserved(key) and not has_nul(value)
 

@@ -12,7 +12,7 @@ fn remux() -> Built fails ConnectError {
   graph.build()
 }
 
-test "a result can be written out, compared and changed" {
+test "a result can be written by hand, compared and changed" {
   track = Track { kind: :audio, number: 0, specifier: "0:a:0" }
   var built = Built {
     text: "",
@@ -25,12 +25,11 @@ test "a result can be written out, compared and changed" {
   expect built.arguments() == ["-i", "clip.mp4", "-map", "0:a:0", "-map", "0:s:0"]
 }
 
-test "a mapping can be taken apart and printed" {
+test "a mapping can be taken apart" {
   built = remux()
   InputMapping { name: file, tracks } = built.inputs[0]
   OutputMapping { name, kind, selector } = built.outputs[0]
   expect (file, tracks.size, name, kind, selector) == ("clip.mp4", 1, "sound", :audio, "0:a:0")
-  expect "{built}".contains(`[OutputMapping { name: "sound", kind: audio, selector: "0:a:0" }]`)
 }
 
 test "a result that was saved can be read" {
