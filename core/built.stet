@@ -5,6 +5,10 @@ import ./command_reading { Item, Target, read_arguments, read_target, size_to_co
 import ./filter { Kind }
 import ./labels { letter }
 import ./output_files { is_valid_file_name }
+import ./placement {
+  belongs_to_file, lists_files_streams, outputs_in_files, positions_in_files, streams_match_outputs,
+  streams_of,
+}
 
 part proofs/built
 
@@ -90,7 +94,7 @@ fn Built.write_arguments(self, text_path: Str?) -> List<Text> {
     add_file(edit arguments, file)
   }
 
-  in_files = @positions_in_files()
+  in_files = positions_in_files(self)
   for at, output in @outputs {
     invariant arguments == written(before_files + files_items(@files) + @last_items(at))
 
@@ -98,55 +102,6 @@ fn Built.write_arguments(self, text_path: Str?) -> List<Text> {
   }
 
   arguments
-}
-
-// Returns where the files' streams are among the outputs. Editing the other outputs can move them,
-// and then they're looked for. If one isn't found, it was itself edited, and only its position
-// says which it is.
-fn Built.positions_in_files(self) -> Set<Size> {
-  claim every at in 0..@outputs.size { result.has(at) == @belongs_to_file(at) }
-
-  if not @has_streams_in_place() and @find_files_streams() is some(found) { return found }
-  Set.of(@files.flat_map(file => file.outputs.map(output => output.position)))
-}
-
-fn Built.has_streams_in_place(self) -> Bool {
-  @files.all(file => file.outputs.all(output => @outputs.get(output.position) == output.mapping))
-}
-
-// Where outputs are alike, the first ones are taken for the files'. It's none if any is missing.
-fn Built.find_files_streams(self) -> Set<Size>? {
-  claim (result is not none) == are_among(all_outputs(@files), @outputs)
-  claim if result is some(found) {
-    every at in 0..@outputs.size {
-      found.has(at) == is_among_first(all_outputs(@files), @outputs, at)
-    }
-  }
-
-  streams = @files.flat_map(file => file.outputs)
-  var unfound = Map<OutputMapping, Int>()
-  for done, stream in streams {
-    invariant every mapping: OutputMapping {
-      (unfound.get(mapping) else 0) == count_alike(streams[..done], mapping)
-    }
-
-    unfound.increment(stream.mapping)
-  }
-
-  var found = Set<Size>()
-  for done, output in @outputs {
-    invariant every mapping: OutputMapping {
-      (unfound.get(mapping) else 0)
-        == max(0, count_alike(streams, mapping) - @outputs[..done].count_of(mapping))
-    }
-
-    if edit unfound.get(output) is some(count) and count > 0 {
-      count -= 1
-      found.add(done)
-    }
-  }
-
-  if streams.all(stream => unfound.get(stream.mapping) == 0) { found } else { none }
 }
 
 // FFmpeg keeps the last setting that applies to a stream, so the file's own options come first.
@@ -202,7 +157,7 @@ spec fn Built.is_written_as(self, arguments: [List<u8>], path: List<u8>?) -> Boo
 
   // Each output has one -map, however the caller has edited those that belong to no file.
   maps_once = every selector: List<u8> {
-    if @lists_files_streams() {
+    if lists_files_streams(self) {
       count_maps(items, selector) == @outputs.count(output => output.selector == selector)
     }
   }
@@ -213,22 +168,6 @@ spec fn Built.is_written_as(self, arguments: [List<u8>], path: List<u8>?) -> Boo
 // This is true of whatever `build` returns, but a caller can write a result of its own.
 internal spec fn Built.has_valid_names(self) -> Bool {
   every file in @files { is_valid_file_name(file.name) }
-}
-
-// The files' streams are all among the outputs, wherever they are now, and no two were one output.
-spec fn Built.lists_files_streams(self) -> Bool {
-  filed = all_outputs(@files)
-  are_among(filed, @outputs) and every stream in filed { uses_of(filed, stream.position) == 1 }
-}
-
-spec fn are_among(filed: [FileOutput], outputs: [OutputMapping]) -> Bool {
-  every stream in filed {
-    count_alike(filed, stream.mapping) <= outputs.count_of(stream.mapping)
-  }
-}
-
-spec fn count_alike(filed: [FileOutput], mapping: OutputMapping) -> Int {
-  filed.count(stream => stream.mapping == mapping)
 }
 
 // The options that have a value are just those that FFmpeg expects one for.
@@ -292,32 +231,8 @@ spec fn stream_name(outputs: [FileOutput], at: Int) -> List<u8> {
 // The -maps of those among the first `count` outputs that belong to no file.
 spec fn Built.last_items(self, count: Int) -> List<Item> {
   output = @outputs.get(count - 1) else return []
-  if @belongs_to_file(count - 1) { return @last_items(count - 1) }
+  if belongs_to_file(self, count - 1) { return @last_items(count - 1) }
   @last_items(count - 1) + [:option("map", none, output.selector.bytes)]
-}
-
-spec fn Built.belongs_to_file(self, at: Int) -> Bool {
-  if @have_streams_moved() {
-    is_among_first(all_outputs(@files), @outputs, at)
-  } else {
-    is_in_file(@files, at)
-  }
-}
-
-spec fn Built.have_streams_moved(self) -> Bool {
-  filed = all_outputs(@files)
-  are_among(filed, @outputs)
-    and any stream in filed { @outputs.get(stream.position) != stream.mapping }
-}
-
-// The files have more streams like this output than there are before it.
-spec fn is_among_first(filed: [FileOutput], outputs: [OutputMapping], at: Int) -> Bool {
-  output = outputs.get(at) else return false
-  outputs[..at].count_of(output) < count_alike(filed, output)
-}
-
-spec fn is_in_file(files: [FileMapping], position: Int) -> Bool {
-  files.any(file => file.outputs.any(output => output.position == position))
 }
 
 spec fn option_items(options: [CommandOption], stream: List<u8>?) -> List<Item> {

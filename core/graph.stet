@@ -1,8 +1,8 @@
 // A network of filters, as its caller puts it together.
 
 import ./built {
-  Built, FileMapping, FileOutput, InputMapping, OutputMapping, Track, all_outputs, count_maps,
-  is_partition, outputs_are_mapped_once,
+  Built, FileMapping, FileOutput, InputMapping, OutputMapping, Track, count_maps,
+  outputs_are_mapped_once,
 }
 import ./command_options { CommandOption }
 import ./exit_labels { ExitLabel, are_distinct, label_exits, spelling, suits }
@@ -13,6 +13,9 @@ import ./notation { exits_named, spells, uses_once }
 import ./output_files {
   FileStream, OutputFileError, find_filtered_copy, is_copied, is_file_name, is_filtered_copy,
   is_valid_file_name, standard_output,
+}
+import ./placement {
+  are_in_place, have_own_positions, in_place_are_listed, lists_files_streams, streams_of,
 }
 import ./reading { Specifier, read_specifier }
 import ./wiring { Wiring }
@@ -201,7 +204,8 @@ pub fn Graph.build(self) -> Built {
         == result.outputs.count(output => output.selector == selector)
     }
   } by {
-    files_partition(@files, result.files, result.outputs)
+    streams_are_in_place(@files, result.files, result.outputs)
+    in_place_are_listed(result)
     outputs_are_mapped_once(result, path, selector)
   }
 
@@ -489,21 +493,25 @@ spec fn maps_of(outputs: [OutputMapping], label: [u8]) -> Int {
 }
 
 // The files' runs of outputs don't overlap, so no output is listed twice.
-proof fn files_partition(files: [OutputFile], mappings: [FileMapping], outputs: [OutputMapping]) {
+proof fn streams_are_in_place(
+  files: [OutputFile],
+  mappings: [FileMapping],
+  outputs: [OutputMapping],
+) {
   require mappings.size == files.size,
     every at, file in files { lists_file(mappings[at], file, outputs) }
   require every at, file in files {
     every earlier in 0..at { files[earlier].end() <= file.first_output }
   }
 
-  claim is_partition(all_outputs(mappings), outputs)
+  claim are_in_place(streams_of(mappings), outputs) and have_own_positions(streams_of(mappings))
 
   if files.last() is some(last) {
     spec earlier = mappings[..files.size - 1]
     spec own = mappings[files.size - 1].outputs
-    files_partition(files[..files.size - 1], earlier, outputs)
-    prove all_outputs(mappings) == all_outputs(earlier) + own
-    prove every output in all_outputs(earlier) { output.position < last.first_output }
+    streams_are_in_place(files[..files.size - 1], earlier, outputs)
+    prove streams_of(mappings) == streams_of(earlier) + own
+    prove every stream in streams_of(earlier) { stream.position < last.first_output }
   }
 }
 

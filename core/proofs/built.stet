@@ -27,7 +27,7 @@ proof fn items_are_right(built: Built, path: List<u8>?) {
   }
 
   prove every selector: List<u8> {
-    if built.lists_files_streams() {
+    if lists_files_streams(built) {
       count_maps(items, selector) == built.outputs.count(output => output.selector == selector)
     }
   } by {
@@ -125,41 +125,20 @@ pub proof fn option_lands_on_its_stream(outputs: [FileOutput], at: Int, option: 
 
 // Each output is mapped once, either in its file or at the end.
 
-// No output is in two places, and a file's copy of a mapping is the same as the graph's.
-internal spec fn is_partition(filed: [FileOutput], outputs: [OutputMapping]) -> Bool {
-  (every output in filed { outputs.get(output.position) == output.mapping })
-    and every position in 0..outputs.size { uses_of(filed, position) <= 1 }
-}
-
-internal spec fn all_outputs(files: [FileMapping]) -> List<FileOutput> {
-  files.flat_map(file => file.outputs)
-}
-
-spec fn maps_below(filed: [FileOutput], selector: [u8], end: Int) -> Int {
-  filed.count(output => output.position < end and output.mapping.selector == selector)
-}
-
-spec fn maps_in(filed: [FileOutput], selector: [u8]) -> Int {
-  filed.count(output => output.mapping.selector == selector)
+spec fn maps_in(streams: [FileOutput], selector: [u8]) -> Int {
+  streams.count(stream => stream.mapping.selector == selector)
 }
 
 internal proof fn outputs_are_mapped_once(built: Built, path: List<u8>?, selector: [u8]) {
-  require is_partition(all_outputs(built.files), built.outputs) or built.lists_files_streams()
+  require lists_files_streams(built)
 
   claim count_maps(built.items(path), selector)
     == built.outputs.count(output => output.selector == selector)
 
   inputs_map_nothing(built, built.inputs.size, selector)
   files_map_their_outputs(built.files, selector)
-
-  spec filed = all_outputs(built.files)
-  if built.have_streams_moved() {
-    last_map_the_unfound(built, built.outputs.size, selector)
-    all_are_found(filed, built.outputs, selector)
-  } else {
-    last_map_the_rest(built, built.outputs.size, selector)
-    prove maps_below(filed, selector, built.outputs.size) == maps_in(filed, selector)
-  }
+  last_map_the_rest(built, built.outputs.size, selector)
+  streams_match_outputs(built)
 }
 
 proof fn options_map_nothing(options: [CommandOption], stream: List<u8>?, selector: [u8]) {
@@ -182,7 +161,7 @@ proof fn streams_map_their_outputs(outputs: [FileOutput], selector: [u8]) {
 }
 
 proof fn files_map_their_outputs(files: [FileMapping], selector: [u8]) {
-  claim count_maps(files_items(files), selector) == maps_in(all_outputs(files), selector)
+  claim count_maps(files_items(files), selector) == maps_in(streams_of(files), selector)
 
   if files.last() is some(last) {
     files_map_their_outputs(files[..files.size - 1], selector)
@@ -192,88 +171,11 @@ proof fn files_map_their_outputs(files: [FileMapping], selector: [u8]) {
 }
 
 proof fn last_map_the_rest(built: Built, count: Int, selector: [u8]) {
-  require is_partition(all_outputs(built.files), built.outputs), 0 <= count <= built.outputs.size
+  require 0 <= count <= built.outputs.size
 
-  spec filed = all_outputs(built.files)
-  claim maps_below(filed, selector, count) + count_maps(built.last_items(count), selector)
-    == built.outputs[..count].count(output => output.selector == selector)
-
-  if count > 0 {
-    last_map_the_rest(built, count - 1, selector)
-    uses_show_in_file(built.files, count - 1)
-    one_more_position(filed, built.outputs, count - 1, selector)
-  }
-}
-
-spec fn uses_of(filed: [FileOutput], position: Int) -> Int {
-  filed.count(output => output.position == position)
-}
-
-proof fn uses_show_in_file(files: [FileMapping], position: Int) {
-  claim (uses_of(all_outputs(files), position) > 0) == is_in_file(files, position)
-
-  if files.size > 0 { uses_show_in_file(files[..files.size - 1], position) }
-}
-
-proof fn one_more_position(filed: [FileOutput], outputs: [OutputMapping], at: Int, selector: [u8]) {
-  require 0 <= at < outputs.size
-  require every output in filed { outputs.get(output.position) == output.mapping }
-
-  claim maps_below(filed, selector, at + 1)
-    == maps_below(filed, selector, at)
-      + if outputs[at].selector == selector { uses_of(filed, at) } else { 0 }
-
-  if filed.size > 0 {
-    one_more_position(filed[..filed.size - 1], outputs, at, selector)
-  }
-}
-
-// The outputs, among the first `count`, that are taken for streams that have moved.
-spec fn found_outputs(
-  filed: [FileOutput],
-  outputs: [OutputMapping],
-  count: Int,
-) -> List<OutputMapping> {
-  output = outputs.get(count - 1) else return []
-  earlier = found_outputs(filed, outputs, count - 1)
-  if is_among_first(filed, outputs, count - 1) { earlier + [output] } else { earlier }
-}
-
-proof fn last_map_the_unfound(built: Built, count: Int, selector: [u8]) {
-  require built.have_streams_moved(), 0 <= count <= built.outputs.size
-
-  spec found = found_outputs(all_outputs(built.files), built.outputs, count)
-  claim found.count(output => output.selector == selector)
+  claim outputs_in_files(built, count).count(output => output.selector == selector)
       + count_maps(built.last_items(count), selector)
     == built.outputs[..count].count(output => output.selector == selector)
 
-  if count > 0 { last_map_the_unfound(built, count - 1, selector) }
-}
-
-proof fn all_are_found(filed: [FileOutput], outputs: [OutputMapping], selector: [u8]) {
-  require are_among(filed, outputs)
-
-  spec found = found_outputs(filed, outputs, outputs.size)
-  claim found.count(output => output.selector == selector) == maps_in(filed, selector)
-
-  spec mappings = filed.map(stream => stream.mapping)
-  prove every mapping: OutputMapping { found.count_of(mapping) == mappings.count_of(mapping) } by {
-    count_found(filed, outputs, outputs.size, mapping)
-  }
-
-  prove is_permutation(found, mappings)
-}
-
-proof fn count_found(
-  filed: [FileOutput],
-  outputs: [OutputMapping],
-  count: Int,
-  mapping: OutputMapping,
-) {
-  require 0 <= count <= outputs.size
-
-  claim found_outputs(filed, outputs, count).count_of(mapping)
-    == min(outputs[..count].count_of(mapping), count_alike(filed, mapping))
-
-  if count > 0 { count_found(filed, outputs, count - 1, mapping) }
+  if count > 0 { last_map_the_rest(built, count - 1, selector) }
 }
