@@ -1,9 +1,9 @@
 // A network of filters, as its caller puts it together.
 
-import ./built {
-  Built, FileMapping, FileOutput, InputMapping, OutputMapping, Track, count_maps,
-  outputs_are_mapped_once,
+import ./argument_items {
+  count_maps, has_valid_names, items_of, options_of, outputs_are_mapped_once,
 }
+import ./built { Built, FileMapping, FileOutput, InputMapping, OutputMapping, Track }
 import ./command_options { CommandOption }
 import ./exit_labels { ExitLabel, are_distinct, label_exits, spelling, suits }
 import ./filter { Filter }
@@ -191,16 +191,16 @@ pub fn Graph.build(self) -> Built {
   }
 
   // Each input and file has its own options, and each file its own outputs, with theirs.
-  claim every at, input in @inputs { result.options_of(at) == input.options }
+  claim every at, input in @inputs { options_of(result, at) == input.options }
   claim result.files.size == @files.size
     and every at, file in @files { lists_file(result.files[at], file, result.outputs) }
 
-  claim result.has_valid_names()
+  claim has_valid_names(result)
 
   // Both forms of the arguments have one -map for each output, and no others.
   claim every path: List<u8>? {
     every selector: List<u8> {
-      count_maps(result.items(path), selector)
+      count_maps(items_of(result, path), selector)
         == result.outputs.count(output => output.selector == selector)
     }
   } by {

@@ -1,7 +1,7 @@
-// Shows that FFmpeg reads the arguments back as the items that they were written from, and that a
-// stream's option is for that stream alone.
+// Shows that FFmpeg reads the arguments back as the items that they were written from, that a
+// stream's option is for that stream alone, and that each output is mapped once.
 
-part of built
+part of argument_items
 
 spec fn is_readable(item: Item) -> Bool {
   match item {
@@ -14,12 +14,12 @@ spec fn are_readable(items: [Item]) -> Bool {
   every item in items { is_readable(item) }
 }
 
-proof fn items_are_right(built: Built, path: List<u8>?) {
-  claim built.is_written_as(written(built.items(path)), path)
+internal proof fn items_are_right(built: Built, path: List<u8>?) {
+  claim is_written_as(built, written(items_of(built, path)), path)
 
-  spec items = built.items(path)
+  spec items = items_of(built, path)
   prove every bare_keys: List<List<u8>> {
-    if built.has_valid_names() and has_right_values(items, bare_keys) {
+    if has_valid_names(built) and has_right_values(items, bare_keys) {
       read_arguments(written(items), bare_keys) == items
     }
   } by {
@@ -36,14 +36,14 @@ proof fn items_are_right(built: Built, path: List<u8>?) {
 }
 
 proof fn arguments_read_back(built: Built, path: List<u8>?, bare_keys: [List<u8>]) {
-  require built.has_valid_names(), has_right_values(built.items(path), bare_keys)
+  require has_valid_names(built), has_right_values(items_of(built, path), bare_keys)
 
-  claim read_arguments(written(built.items(path)), bare_keys) == built.items(path)
+  claim read_arguments(written(items_of(built, path)), bare_keys) == items_of(built, path)
 
   inputs_are_readable(built, built.inputs.size)
   files_are_readable(built.files)
   last_are_readable(built, built.outputs.size)
-  items_read_back(built.items(path), bare_keys)
+  items_read_back(items_of(built, path), bare_keys)
 }
 
 proof fn items_read_back(items: [Item], bare_keys: [List<u8>]) {
@@ -65,7 +65,7 @@ proof fn item_reads_back(item: Item, rest: [List<u8>], later: [Item], bare_keys:
   claim read_arguments(written_item(item) + rest, bare_keys) == [item] + later
 
   if item is :option(key, specifier, _) {
-    key_ends_at_colon(key, if specifier is some(stream) { ":" + stream } else { [] })
+    key_ends_at_colon(key, if specifier is some(target) { ":" + target } else { [] })
   }
 }
 
@@ -77,20 +77,20 @@ proof fn key_ends_at_colon(key: [u8], rest: [u8]) {
   if key.size > 0 { key_ends_at_colon(key[1..], rest) }
 }
 
-proof fn options_are_readable(options: [CommandOption], stream: List<u8>?) {
-  claim are_readable(option_items(options, stream))
+proof fn options_are_readable(options: [CommandOption], target: List<u8>?) {
+  claim are_readable(option_items(options, target))
 }
 
 proof fn inputs_are_readable(built: Built, count: Int) {
-  claim are_readable(built.input_items(count))
+  claim are_readable(input_items(built, count))
 
   if count > 0 { inputs_are_readable(built, count - 1) }
 }
 
-proof fn streams_are_readable(outputs: [FileOutput]) {
-  claim are_readable(stream_items(outputs))
+proof fn streams_are_readable(streams: [FileOutput]) {
+  claim are_readable(stream_items(streams))
 
-  if outputs.last() is some(last) { streams_are_readable(outputs[..outputs.size - 1]) }
+  if streams.last() is some(last) { streams_are_readable(streams[..streams.size - 1]) }
 }
 
 proof fn files_are_readable(files: [FileMapping]) {
@@ -106,19 +106,19 @@ proof fn files_are_readable(files: [FileMapping]) {
 }
 
 proof fn last_are_readable(built: Built, count: Int) {
-  claim are_readable(built.last_items(count))
+  claim are_readable(last_items(built, count))
 
   if count > 0 { last_are_readable(built, count - 1) }
 }
 
 // FFmpeg gives a stream's option to that stream, and to no other in the file.
-pub proof fn option_lands_on_its_stream(outputs: [FileOutput], at: Int, option: CommandOption) {
-  require 0 <= at < outputs.size
+pub proof fn option_lands_on_its_stream(streams: [FileOutput], at: Int, option: CommandOption) {
+  require 0 <= at < streams.size
 
-  claim option_item(option, stream_name(outputs, at)) is :option(key, some(specifier), _)
-    and every other, output in outputs {
-      kind = output.mapping.kind
-      (read_target(key, specifier) == Target { kind, number: count_kind(outputs[..other], kind) })
+  claim option_item(option, target_name(streams, at)) is :option(key, some(specifier), _)
+    and every other, stream in streams {
+      kind = stream.mapping.kind
+      (read_target(key, specifier) == Target { kind, number: count_kind(streams[..other], kind) })
         == (other == at)
     }
 }
@@ -132,41 +132,41 @@ spec fn maps_in(streams: [FileOutput], selector: [u8]) -> Int {
 internal proof fn outputs_are_mapped_once(built: Built, path: List<u8>?, selector: [u8]) {
   require lists_files_streams(built)
 
-  claim count_maps(built.items(path), selector)
+  claim count_maps(items_of(built, path), selector)
     == built.outputs.count(output => output.selector == selector)
 
   inputs_map_nothing(built, built.inputs.size, selector)
-  files_map_their_outputs(built.files, selector)
+  files_map_their_streams(built.files, selector)
   last_map_the_rest(built, built.outputs.size, selector)
   streams_match_outputs(built)
 }
 
-proof fn options_map_nothing(options: [CommandOption], stream: List<u8>?, selector: [u8]) {
-  claim count_maps(option_items(options, stream), selector) == 0
+proof fn options_map_nothing(options: [CommandOption], target: List<u8>?, selector: [u8]) {
+  claim count_maps(option_items(options, target), selector) == 0
 }
 
 proof fn inputs_map_nothing(built: Built, count: Int, selector: [u8]) {
-  claim count_maps(built.input_items(count), selector) == 0
+  claim count_maps(input_items(built, count), selector) == 0
 
   if count > 0 { inputs_map_nothing(built, count - 1, selector) }
 }
 
-proof fn streams_map_their_outputs(outputs: [FileOutput], selector: [u8]) {
-  claim count_maps(stream_items(outputs), selector) == maps_in(outputs, selector)
+proof fn each_stream_is_mapped(streams: [FileOutput], selector: [u8]) {
+  claim count_maps(stream_items(streams), selector) == maps_in(streams, selector)
 
-  if outputs.last() is some(last) {
-    streams_map_their_outputs(outputs[..outputs.size - 1], selector)
-    options_map_nothing(last.options, stream_name(outputs, outputs.size - 1), selector)
+  if streams.last() is some(last) {
+    each_stream_is_mapped(streams[..streams.size - 1], selector)
+    options_map_nothing(last.options, target_name(streams, streams.size - 1), selector)
   }
 }
 
-proof fn files_map_their_outputs(files: [FileMapping], selector: [u8]) {
+proof fn files_map_their_streams(files: [FileMapping], selector: [u8]) {
   claim count_maps(files_items(files), selector) == maps_in(streams_of(files), selector)
 
   if files.last() is some(last) {
-    files_map_their_outputs(files[..files.size - 1], selector)
+    files_map_their_streams(files[..files.size - 1], selector)
     options_map_nothing(last.options, none, selector)
-    streams_map_their_outputs(last.outputs, selector)
+    each_stream_is_mapped(last.outputs, selector)
   }
 }
 
@@ -174,7 +174,7 @@ proof fn last_map_the_rest(built: Built, count: Int, selector: [u8]) {
   require 0 <= count <= built.outputs.size
 
   claim outputs_in_files(built, count).count(output => output.selector == selector)
-      + count_maps(built.last_items(count), selector)
+      + count_maps(last_items(built, count), selector)
     == built.outputs[..count].count(output => output.selector == selector)
 
   if count > 0 { last_map_the_rest(built, count - 1, selector) }
