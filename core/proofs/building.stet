@@ -1,0 +1,39 @@
+// Shows that the files' streams are where `build` says, and that its labels follow the rule.
+
+part of graph
+
+// The files' runs of outputs don't overlap, so no output is listed twice.
+proof fn streams_are_in_place(
+  files: [OutputFile],
+  mappings: [FileMapping],
+  outputs: [OutputMapping],
+) {
+  require mappings.size == files.size,
+    every at, file in files { lists_file(mappings[at], file, outputs) }
+  require every at, file in files {
+    every earlier in 0..at { files[earlier].end() <= file.first_output }
+  }
+
+  claim are_in_place(streams_of(mappings), outputs) and have_own_positions(streams_of(mappings))
+
+  if files.last() is some(last) {
+    spec earlier = mappings[..files.size - 1]
+    spec own = mappings[files.size - 1].outputs
+    streams_are_in_place(files[..files.size - 1], earlier, outputs)
+    prove streams_of(mappings) == streams_of(earlier) + own
+    prove every stream in streams_of(earlier) { stream.position < last.first_output }
+  }
+}
+
+proof fn label_follows_rule(selector: [u8], outputs: [Output], at: Int, chosen: [ExitLabel]) {
+  require 0 <= at < outputs.size and outputs[at].stream.source is :pad(_, _)
+  require every number, label in chosen { suits(label.text, exit_names(outputs), number) }
+  require selects(selector, outputs[at].stream, chosen.get(exit_streams(outputs[..at]).size))
+
+  claim follows_label_rule(selector, outputs, at)
+
+  spec output = outputs[at]
+  spec number = exit_streams(outputs[..at]).size
+  prove outputs == outputs[..at] + [output] + outputs[at + 1..]
+  prove exit_names(outputs[..at]).size == number
+}
