@@ -5,7 +5,7 @@ import ./argument_items {
 }
 import ./built { Built, FileMapping, FileOutput, InputMapping, OutputMapping, Track }
 import ./command_options { CommandOption }
-import ./exit_labels { ExitLabel, are_distinct, label_exits, spelling, suits }
+import ./exit_naming { ExitLabel, are_distinct, label_exits, spelling, suits }
 import ./filter { Filter }
 import ./labels { Label, track_specifier }
 import ./network { ConnectError, Fingerprint, Input, Node, Stream, StreamId, file_fingerprint }

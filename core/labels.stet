@@ -1,8 +1,8 @@
 // Gives a label to each link that leads into or out of a chain. An exit's label is chosen before
-// any other, in exit_labels.stet. No label needs escaping.
+// any other, in exit_naming.stet. No label needs escaping.
 
 import ./chains { links_out }
-import ./exit_labels { ExitLabel, are_distinct }
+import ./exit_naming { ExitLabel, are_distinct }
 import ./filter { Kind }
 import ./network { StreamId }
 import ./reading { Specifier, is_plain, read_specifier }

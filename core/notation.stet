@@ -1,7 +1,7 @@
 // Writes a wired network as text.
 
 import ./chains { hides_both_ends, is_joining, links_in, links_out }
-import ./exit_labels { ExitLabel, are_distinct }
+import ./exit_naming { ExitLabel, are_distinct }
 import ./filter { filter_reads_back }
 import ./labels { Labels, is_labeling, label_links, name_is_readable }
 import ./reading {
