@@ -46,7 +46,7 @@ pub fn Graph.build(self) -> Built {
   }
 
   // The text has the graph's filters and connections, and nothing else but splitters and sinks.
-  spec chosen = @exit_labels()
+  spec chosen = label_exits(@exit_names())
   claim any wired: Wiring {
     wired.is_sound()
       and wired.implements(@nodes, exit_streams(@outputs))
@@ -64,14 +64,12 @@ pub fn Graph.build(self) -> Built {
 
   // A filter's output is labeled by its name or its number, as the rule says.
   claim every at, output in @outputs {
-    if output.stream.source is :pad(_, _) {
-      follows_label_rule(result.outputs[at].selector, @outputs, at)
-    }
+    if output.stream.source is :pad(_, _) { @follows_label_rule(result.outputs[at].selector, at) }
   } by {
-    label_follows_rule(result.outputs[at].selector, @outputs, at, chosen)
+    label_follows_rule(self, result.outputs[at].selector, at, chosen)
   }
 
-  exit_labels = @exit_labels()
+  exit_labels = label_exits(@exit_names())
 
   // A track that goes out unfiltered stays out of the graph, so that FFmpeg can copy it without
   // encoding it again.
@@ -112,12 +110,32 @@ pub fn Graph.build(self) -> Built {
 }
 
 // A file's streams all have its name, so they go by their numbers, like an output with no name.
-fn Graph.exit_labels(self) -> List<ExitLabel> {
-  claim result.size == exit_streams(@outputs).size and are_distinct(result)
-  claim every at, label in result { suits(label.text, exit_names(@outputs), at) }
+fn Graph.exit_names(self) -> List<ExitName> {
+  claim result == @names_of_exits(@outputs.size)
 
-  filtered = @outputs.filter(output => output.stream.source is :pad(_, _))
-  label_exits(filtered.map(output => if output.is_in_file { "" } else { output.name }))
+  in_files = @mark_outputs_in_files()
+  var names = List<ExitName>()
+  for at, output in @outputs {
+    invariant names == @names_of_exits(at)
+
+    if output.stream.source is :track(_, _) { continue }
+    names.push(if in_files[at] or output.name.is_empty() { :numbered } else { :named(output.name) })
+  }
+
+  names
+}
+
+// Says for each output whether it's one of a file's streams.
+fn Graph.mark_outputs_in_files(self) -> List<Bool> {
+  claim result.size == @outputs.size
+    and every at, is_marked in result { is_marked == is_in_file(@files, at) }
+
+  var marks = List.filled(@outputs.size, false)
+  for file in @files {
+    for at in 0..file.stream_options.size { marks[file.first_output + at] = true }
+  }
+
+  marks
 }
 
 fn OutputFile.mapping(self, outputs: [OutputMapping]) -> FileMapping {
@@ -211,11 +229,19 @@ spec fn exit_streams(outputs: [Output]) -> List<StreamId> {
   outputs.map(output => output.stream).filter(stream => stream.source is :pad(_, _))
 }
 
-// The names that those outputs may be labeled by.
-spec fn exit_names(outputs: [Output]) -> List<Text> {
-  outputs
-    .filter(output => output.stream.source is :pad(_, _))
-    .map(output => if output.is_in_file { "" } else { output.name })
+// What the exits among the first `count` outputs go by.
+spec fn Graph.names_of_exits(self, count: Int) -> List<ExitName> {
+  claim if 0 <= count <= @outputs.size { result.size == exit_streams(@outputs[..count]).size }
+
+  output = @outputs.get(count - 1) else return []
+  earlier = @names_of_exits(count - 1)
+  if output.stream.source is :track(_, _) { return earlier }
+  if is_in_file(@files, count - 1) or output.name.is_empty() { return earlier + [:numbered] }
+  earlier + [:named(output.name)]
+}
+
+spec fn is_in_file(files: [OutputFile], at: Int) -> Bool {
+  files.any(file => file.first_output <= at < file.end())
 }
 
 // A track is selected by its specifier, and a filter's stream by its exit's label.
@@ -229,16 +255,16 @@ spec fn selects(selector: [u8], stream: StreamId, label: ExitLabel?) -> Bool {
 
 // A file's stream, or an output with no name, goes by its number. Any other goes by its name, which
 // has a suffix just if another output has a better right to that label.
-spec fn follows_label_rule(selector: [u8], outputs: [Output], at: Int) -> Bool {
-  output = outputs.get(at) else return false
-  number = exit_streams(outputs[..at]).size
-  if output.is_in_file or output.name.is_empty() {
+spec fn Graph.follows_label_rule(self, selector: [u8], at: Int) -> Bool {
+  output = @outputs.get(at) else return false
+  number = exit_streams(@outputs[..at]).size
+  if is_in_file(@files, at) or output.name.is_empty() {
     return selector == "[out" + signed_decimal(number) + "]"
   }
 
   selector.size >= 2
     and selector.starts_with("[" + spelling(output.name))
-    and suits(selector[1..selector.size - 1], exit_names(outputs), number)
+    and suits(selector[1..selector.size - 1], @names_of_exits(@outputs.size), number)
 }
 
 spec fn maps_of(outputs: [OutputMapping], label: [u8]) -> Int {

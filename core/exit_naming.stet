@@ -1,17 +1,22 @@
 // Chooses the labels of the graph's exits, which are the outputs that come from filters.
 
+// An exit is labeled by its position among the exits, or by a name.
+internal type ExitName = numbered | named(Name)
+
+type Name = Text where not it.is_empty()
+
 // Only letters, digits and _, so it needs no escaping, and can't be taken for a track's specifier.
 internal type ExitLabel { pub readonly text: Text }
   claim is_word(@text)
 
-// Returns a different label for each exit. One whose name is empty goes by its position.
-internal fn label_exits(names: [Text]) -> List<ExitLabel> {
+// Returns a different label for each exit.
+internal fn label_exits(names: [ExitName]) -> List<ExitLabel> {
   claim result.size == names.size and are_distinct(result)
   claim every at, label in result { suits(label.text, names, at) }
 
   // Numbers alone can't clash, so a graph whose outputs all belong to files needs no table.
-  if names.all(name => name.is_empty()) {
-    return List.filled_by(names.size, at => ExitLabel { text: wanted_label("", at) })
+  if names.all(name => name is :numbered) {
+    return List.filled_by(names.size, at => ExitLabel { text: wanted_label(:numbered, at) })
   }
 
   wanted = List.filled_by(names.size, at => wanted_label(names[at], at))
@@ -19,7 +24,7 @@ internal fn label_exits(names: [Text]) -> List<ExitLabel> {
   prove every at, label in wanted { label == ideal_label(names, at) and is_word(label) }
 
   // Every label that's wanted gets its owner before any suffix is tried, so that a suffix can't
-  // take a later exit's name. An exit with no name comes before any that's named like its label.
+  // take a later exit's name. A numbered exit comes before any that's named like its label.
   var owners = Map<Text, Size>()
   for at, label in wanted {
     invariant every text, owner in owners { owner < at and wanted[owner] == text }
@@ -28,7 +33,7 @@ internal fn label_exits(names: [Text]) -> List<ExitLabel> {
         and (owner == other or comes_first(names, owner, other))
     }
 
-    if names[at].is_empty() or not owners.has(label) { owners[label] = at }
+    if names[at] is :numbered or not owners.has(label) { owners[label] = at }
   }
 
   var labels = List<ExitLabel>()
@@ -62,14 +67,13 @@ internal fn label_exits(names: [Text]) -> List<ExitLabel> {
   labels
 }
 
-fn wanted_label(name: Str, position: Size) -> Text {
-  claim result == if name.is_empty() { "out" + signed_decimal(position) } else { spelling(name) }
-  claim is_word(result)
+fn wanted_label(name: ExitName, position: Size) -> Text {
+  claim result == label_for(name, position) and is_word(result)
 
-  if name.is_empty() { return "out{position}" }
+  :named(text) = name else return "out{position}"
 
   var label = ""
-  for character in name.chars {
+  for character in text.chars {
     label.push_char(if character is 'a'..='z' | 'A'..='Z' | '0'..='9' { character } else { '_' })
   }
 
@@ -77,7 +81,7 @@ fn wanted_label(name: Str, position: Size) -> Text {
 }
 
 // An exit has its ideal label unless another has a better right to it, and then it has a suffix.
-internal spec fn suits(label: [u8], names: [Text], at: Int) -> Bool {
+internal spec fn suits(label: [u8], names: [ExitName], at: Int) -> Bool {
   ideal = ideal_label(names, at)
   if gives_way(names, at) {
     label.starts_with(ideal + "_" + signed_decimal(at))
@@ -86,9 +90,16 @@ internal spec fn suits(label: [u8], names: [Text], at: Int) -> Bool {
   }
 }
 
-spec fn ideal_label(names: [Text], at: Int) -> [u8] {
+spec fn ideal_label(names: [ExitName], at: Int) -> [u8] {
   name = names.get(at) else return []
-  if name.is_empty() { "out" + signed_decimal(at) } else { spelling(name) }
+  label_for(name, at)
+}
+
+spec fn label_for(name: ExitName, position: Int) -> [u8] {
+  match name {
+    :numbered => "out" + signed_decimal(position)
+    :named(text) => spelling(text)
+  }
 }
 
 internal spec fn spelling(name: [u8]) -> List<u8> {
@@ -96,15 +107,16 @@ internal spec fn spelling(name: [u8]) -> List<u8> {
     .map(point => if point is 65..=90 | 97..=122 | 48..=57 | 95 { u8(point) } else { '_' })
 }
 
-spec fn gives_way(names: [Text], at: Int) -> Bool {
+spec fn gives_way(names: [ExitName], at: Int) -> Bool {
   any other in 0..names.size {
     ideal_label(names, other) == ideal_label(names, at) and comes_first(names, other, at)
   }
 }
 
-// An exit with no name never gives way. One with a name does, to any that's earlier or has none.
-spec fn comes_first(names: [Text], first: Int, second: Int) -> Bool {
-  names.get(second) != "" and (first < second or names.get(first) == "")
+// A numbered exit never gives way. A named one does, to any that's earlier or numbered.
+spec fn comes_first(names: [ExitName], first: Int, second: Int) -> Bool {
+  names.get(second) is not some(:numbered)
+    and (first < second or names.get(first) is some(:numbered))
 }
 
 internal spec fn are_distinct(labels: [ExitLabel]) -> Bool {

@@ -1,7 +1,11 @@
-fn labels(names: [Text]) -> Text { label_exits(names).map(label => label.text).join(" ") }
+// A # stands for a numbered exit.
+fn labels(words: [Text]) -> Text {
+  names: List<ExitName> = words.map(word => if word == "#" { :numbered } else { :named(word) })
+  label_exits(names).map(label => label.text).join(" ")
+}
 
 expect labels([]) == ""
-expect labels(["picture", "", "Picture", "720p", "_"]) == "picture out1 Picture 720p _"
+expect labels(["picture", "#", "Picture", "720p", "_"]) == "picture out1 Picture 720p _"
 
 test "each code point but a letter or a digit becomes one _" {
   expect labels(["azAZ09", "`\{@[/:"]) == "azAZ09 ______"
@@ -14,13 +18,13 @@ test "the first exit to want a label gets it, and the others add their positions
   expect labels(["a b", "a-b", "a_b"]) == "a_b a_b_1 a_b_2"
 }
 
-test "an exit with no name keeps its label, whether it comes first or last" {
-  expect labels(["out1", ""]) == "out1_0 out1"
-  expect labels(["", "out0"]) == "out0 out0_1"
+test "a numbered exit keeps its label, whether it comes first or last" {
+  expect labels(["out1", "#"]) == "out1_0 out1"
+  expect labels(["#", "out0"]) == "out0 out0_1"
 }
 
 test "a name like a numbered label is kept, if no exit has that label" {
-  expect labels(["out1", "out0", "out2", "out03", ""]) == "out1 out0 out2 out03 out4"
+  expect labels(["out1", "out0", "out2", "out03", "#"]) == "out1 out0 out2 out03 out4"
 }
 
 test "a suffix never takes another exit's name" {

@@ -5,7 +5,7 @@ import ./argument_items {
 }
 import ./built { Built, FileMapping, FileOutput, InputMapping, OutputMapping, Track }
 import ./command_options { CommandOption }
-import ./exit_naming { ExitLabel, are_distinct, label_exits, spelling, suits }
+import ./exit_naming { ExitLabel, ExitName, are_distinct, label_exits, spelling, suits }
 import ./filter { Filter }
 import ./labels { Label, track_specifier }
 import ./network { ConnectError, Fingerprint, Input, Node, Stream, StreamId, file_fingerprint }
@@ -69,7 +69,7 @@ pub type Graph {
   }
 
 data InputFile { name: Text, options: List<CommandOption>, fingerprint: Fingerprint }
-data Output { name: Text, stream: StreamId, is_in_file: Bool }
+data Output { name: Text, stream: StreamId }
 
 // A file's streams are a run of the graph's outputs, with one list of options for each.
 data OutputFile {
@@ -140,16 +140,12 @@ pub fn Graph.apply(edit self, filter: Filter, inputs: [Stream]) -> Stream fails 
 pub fn Graph.add_output(edit self, name: Str, stream: Stream) fails ConnectError {
   claim succeeds == (old self).has(stream)
   claim @outputs
-    == if succeeds {
-      old @outputs + [Output { name, stream: stream.id(), is_in_file: false }]
-    } else {
-      old @outputs
-    }
+    == if succeeds { old @outputs + [Output { name, stream: stream.id() }] } else { old @outputs }
 
   claim @inputs == old @inputs and @nodes == old @nodes and @files == old @files
 
   if not @has(stream) { fail :unknown_stream }
-  @outputs.push(Output { name, stream: stream.id(), is_in_file: false })
+  @outputs.push(Output { name, stream: stream.id() })
 }
 
 // Declares the next output file. Each of its streams becomes the graph's next output.
@@ -177,11 +173,7 @@ pub fn Graph.add_output_file(
     stream_options: streams.map(given => given.options),
   })
 
-  @outputs.append(streams.map(given => Output {
-    name,
-    stream: given.stream.id(),
-    is_in_file: true,
-  }))
+  @outputs.append(streams.map(given => Output { name, stream: given.stream.id() }))
 }
 
 // Whether the graph has a stream in that place, which is made in the same way.
@@ -241,8 +233,7 @@ spec fn adds_file(
     and after.nodes == before.nodes
     and after.files == before.files + [file]
     and after.outputs
-      == before.outputs
-        + streams.map(given => Output { name, stream: given.stream.id(), is_in_file: true })
+      == before.outputs + streams.map(given => Output { name, stream: given.stream.id() })
     and file.name == name
     and file.options == options
     and file.first_output == before.outputs.size

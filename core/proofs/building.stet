@@ -25,15 +25,25 @@ proof fn streams_are_in_place(
   }
 }
 
-proof fn label_follows_rule(selector: [u8], outputs: [Output], at: Int, chosen: [ExitLabel]) {
+proof fn label_follows_rule(graph: Graph, selector: [u8], at: Int, exit_labels: [ExitLabel]) {
+  spec outputs = graph.outputs
+
   require 0 <= at < outputs.size and outputs[at].stream.source is :pad(_, _)
-  require every number, label in chosen { suits(label.text, exit_names(outputs), number) }
-  require selects(selector, outputs[at].stream, chosen.get(exit_streams(outputs[..at]).size))
+  require every number, label in exit_labels {
+    suits(label.text, graph.names_of_exits(outputs.size), number)
+  }
 
-  claim follows_label_rule(selector, outputs, at)
+  require selects(selector, outputs[at].stream, exit_labels.get(exit_streams(outputs[..at]).size))
 
-  spec output = outputs[at]
-  spec number = exit_streams(outputs[..at]).size
-  prove outputs == outputs[..at] + [output] + outputs[at + 1..]
-  prove exit_names(outputs[..at]).size == number
+  claim graph.follows_label_rule(selector, at)
+
+  names_only_grow(graph, at + 1, outputs.size)
+}
+
+proof fn names_only_grow(graph: Graph, count: Int, later: Int) {
+  require 0 <= count <= later <= graph.outputs.size
+
+  claim graph.names_of_exits(count).is_prefix_of(graph.names_of_exits(later))
+
+  if count < later { names_only_grow(graph, count, later - 1) }
 }
