@@ -24,13 +24,16 @@ internal spec fn is_written_as(built: Built, arguments: [List<u8>], path: List<u
   }
 
   // Each output has one -map, however the caller has edited those that belong to no file.
-  maps_once = every selector: List<u8> {
-    if lists_files_streams(built) {
-      count_maps(items, selector) == built.outputs.count(output => output.selector == selector)
-    }
-  }
+  maps_once = not lists_files_streams(built) or maps_each_output_once(built, path)
 
   arguments == written(items) and reads_back and maps_once
+}
+
+internal spec fn maps_each_output_once(built: Built, path: List<u8>?) -> Bool {
+  every selector: List<u8> {
+    count_maps(items_of(built, path), selector)
+      == built.outputs.count(output => output.selector == selector)
+  }
 }
 
 // This is true of whatever `build` returns, but a caller can write a result of its own.
@@ -45,12 +48,12 @@ spec fn has_right_values(items: [Item], bare_keys: [List<u8>]) -> Bool {
   }
 }
 
-internal spec fn count_maps(items: [Item], selector: [u8]) -> Int {
+spec fn count_maps(items: [Item], selector: [u8]) -> Int {
   items.count(item => item is :option(key, _, value) and key == "map" and value == selector)
 }
 
 // What the arguments have to say, in order.
-internal spec fn items_of(built: Built, path: List<u8>?) -> List<Item> {
+spec fn items_of(built: Built, path: List<u8>?) -> List<Item> {
   input_items(built, built.inputs.size)
     + text_items(built, path)
     + files_items(built.files)

@@ -4,109 +4,39 @@ part of graph
 
 // Returns the graph's text and mappings. The graph can be added to afterward, and built again.
 pub fn Graph.build(self) -> Built {
-  // Inputs and outputs keep their declared order.
-  claim result.inputs.map(input => input.name) == @input_names()
-  claim result.outputs.size == @outputs.size and every at, output in @outputs {
-    result.outputs[at].name == output.name and result.outputs[at].kind == output.stream.kind
-  }
-
-  // Each input and file has its own options, and each file its own outputs, with theirs.
-  claim every at, input in @inputs { options_of(result, at) == input.options }
-  claim result.files.size == @files.size
-    and every at, file in @files { lists_file(result.files[at], file, result.outputs) }
-
-  claim has_valid_names(result)
-
-  // Both forms of the arguments have one -map for each output, and no others.
-  claim every path: List<u8>? {
-    every selector: List<u8> {
-      count_maps(items_of(result, path), selector)
-        == result.outputs.count(output => output.selector == selector)
-    }
-  } by {
-    streams_are_in_place(@files, result.files, result.outputs)
-    in_place_are_listed(result)
-    outputs_are_mapped_once(result, path, selector)
-  }
-
-  // Whatever a file takes from the text, it encodes.
-  claim every file in result.files {
-    every output in file.outputs {
-      read_specifier(output.mapping.selector) is not none
-        or not is_copied(file.options, output.options)
-    }
-  }
-
-  // Each input lists just the tracks of its own that are used, under their own specifiers.
-  claim @lists_tracks(result.inputs)
-
-  // Each label in the text is produced once, and consumed once by a filter or by an output.
-  claim every label: List<u8> {
-    uses_once(result.text, label, maps_of(result.outputs, label))
-  }
-
-  // The text has the graph's filters and connections, and nothing else but splitters and sinks.
-  spec chosen = label_exits(@exit_names())
-  claim any wired: Wiring {
-    wired.is_sound()
-      and wired.implements(@nodes, exit_streams(@outputs))
-      and spells(result.text, wired, chosen)
-  }
-
-  // Each output's selector leads to its stream.
-  claim every at, output in @outputs {
-    selects(
-      result.outputs[at].selector,
-      output.stream,
-      chosen.get(exit_streams(@outputs[..at]).size),
-    )
-  }
-
-  // A filter's output is labeled by its name or its number, as the rule says.
-  claim every at, output in @outputs {
-    if output.stream.source is :pad(_, _) { @follows_label_rule(result.outputs[at].selector, at) }
-  } by {
-    label_follows_rule(self, result.outputs[at].selector, at, chosen)
-  }
+  claim @lists_inputs(result)
+  claim @lists_outputs(result.outputs)
+  claim @lists_files(result)
+  claim @is_wired_in(result, label_exits(@exit_names()))
+  claim uses_each_label_once(result)
+  claim never_copies_from_text(result) by { only_tracks_are_copied(self, result) }
+  claim is_fit_for_arguments(result) by { built_is_fit(self, result) }
 
   exit_labels = label_exits(@exit_names())
-
-  // A track that goes out unfiltered stays out of the graph, so that FFmpeg can copy it without
-  // encoding it again.
-  var exits = List<StreamId>(), outputs = List<OutputMapping>()
-  for done, output in @outputs {
-    invariant exits == exit_streams(@outputs[..done])
-    invariant every label: List<u8> {
-      maps_of(outputs, label) == exits_named(label, exit_labels[..exits.size])
-    }
-
-    invariant outputs.size == done and every at, earlier in @outputs[..done] {
-      selects(
-        outputs[at].selector,
-        earlier.stream,
-        exit_labels.get(exit_streams(@outputs[..at]).size),
-      )
-    }
-
-    selector = match output.stream.source {
-      :track(input, track) => track_specifier(input, output.stream.kind, track)
-      :pad(_, _) => {
-        exits.push(output.stream)
-        Label.exit(exit_labels[exits.size - 1]).notation()
-      }
-    }
-
-    outputs.push(OutputMapping { name: output.name, kind: output.stream.kind, selector })
-  }
-
+  outputs = @output_mappings(exit_labels)
   files = @files.map(file => file.mapping(outputs))
   Built {
-    text: notation.write(wiring.wire(@nodes, exits), exit_labels),
+    text: notation.write(wiring.wire(@nodes, @exits()), exit_labels),
     inputs: @input_mappings(),
     outputs,
     input_options: @input_options(),
     files,
   }
+}
+
+// Returns the streams that leave through the text. A track that goes out unfiltered stays out of
+// it, so that FFmpeg can copy the track without encoding it again.
+fn Graph.exits(self) -> List<StreamId> {
+  claim result == exit_streams(@outputs)
+
+  var exits = List<StreamId>()
+  for done, output in @outputs {
+    invariant exits == exit_streams(@outputs[..done])
+
+    if output.stream.source is :pad(_, _) { exits.push(output.stream) }
+  }
+
+  exits
 }
 
 // A file's streams all have its name, so they go by their numbers, like an output with no name.
@@ -136,6 +66,38 @@ fn Graph.mark_outputs_in_files(self) -> List<Bool> {
   }
 
   marks
+}
+
+fn Graph.output_mappings(self, exit_labels: [ExitLabel]) -> List<OutputMapping> {
+  proved require exit_labels.size == exit_streams(@outputs).size
+  proved require every at, label in exit_labels {
+    suits(label.text, @names_of_exits(@outputs.size), at)
+  }
+
+  claim select_their_streams(result, @outputs, exit_labels)
+  claim every label: List<u8> { maps_of(result, label) == exits_named(label, exit_labels) }
+  claim @lists_outputs(result) by { labels_follow_rule(self, result, exit_labels) }
+
+  var mappings = List<OutputMapping>(), exit_count: Size = 0
+  for done, output in @outputs {
+    invariant exit_count == exit_streams(@outputs[..done]).size
+    invariant select_their_streams(mappings, @outputs[..done], exit_labels)
+    invariant every label: List<u8> {
+      maps_of(mappings, label) == exits_named(label, exit_labels[..exit_count])
+    }
+
+    selector = match output.stream.source {
+      :track(input, track) => track_specifier(input, output.stream.kind, track)
+      :pad(_, _) => {
+        exit_count += 1
+        Label.exit(exit_labels[exit_count - 1]).notation()
+      }
+    }
+
+    mappings.push(OutputMapping { name: output.name, kind: output.stream.kind, selector })
+  }
+
+  mappings
 }
 
 fn OutputFile.mapping(self, outputs: [OutputMapping]) -> FileMapping {
@@ -187,16 +149,76 @@ fn Graph.input_mappings(self) -> List<InputMapping> {
   inputs
 }
 
+// What `build` claims of its result.
+
+// The inputs keep their declared order. Each has its own options, and lists just the tracks of its
+// own that are used, under their own specifiers.
+spec fn Graph.lists_inputs(self, built: Built) -> Bool {
+  built.inputs.map(input => input.name) == @input_names()
+    and (every at, input in @inputs { options_of(built, at) == input.options })
+    and @lists_tracks(built.inputs)
+}
+
+// The outputs keep their declared order. One from a filter is labeled as the rule says.
+spec fn Graph.lists_outputs(self, mappings: [OutputMapping]) -> Bool {
+  mappings.size == @outputs.size and every at, output in @outputs {
+    mappings[at].name == output.name
+      and mappings[at].kind == output.stream.kind
+      and if output.stream.source is :pad(_, _) { @follows_label_rule(mappings[at].selector, at) }
+  }
+}
+
+// The files keep their declared order. Each has its own options, and its own streams with theirs.
+spec fn Graph.lists_files(self, built: Built) -> Bool {
+  built.files.size == @files.size
+    and every at, file in @files { lists_file(built.files[at], file, built.outputs) }
+}
+
+// The text has the graph's filters and connections, and nothing else but splitters and sinks. Each
+// output's selector leads to its stream.
+spec fn Graph.is_wired_in(self, built: Built, exit_labels: [ExitLabel]) -> Bool {
+  select_their_streams(built.outputs, @outputs, exit_labels) and any wired: Wiring {
+    wired.is_sound()
+      and wired.implements(@nodes, exit_streams(@outputs))
+      and spells(built.text, wired, exit_labels)
+  }
+}
+
+// Each label in the text is produced once, and consumed once by a filter or by an output.
+spec fn uses_each_label_once(built: Built) -> Bool {
+  every label: List<u8> { uses_once(built.text, label, maps_of(built.outputs, label)) }
+}
+
+// Whatever a file takes from the text, it encodes.
+spec fn never_copies_from_text(built: Built) -> Bool {
+  every file in built.files {
+    every stream in file.outputs {
+      read_specifier(stream.mapping.selector) is not none
+        or not is_copied(file.options, stream.options)
+    }
+  }
+}
+
+// The result meets both conditions in `is_written_as`. So its arguments read back, and in both
+// forms have one -map for each output, and no others.
+spec fn is_fit_for_arguments(built: Built) -> Bool {
+  has_valid_names(built)
+    and lists_files_streams(built)
+    and every path: List<u8>? { maps_each_output_once(built, path) }
+}
+
+// The smaller terms that those claims and the helpers' use.
+
 spec fn Graph.input_names(self) -> List<Text> { @inputs.map(input => input.name) }
 
 spec fn lists_file(mapping: FileMapping, file: OutputFile, outputs: [OutputMapping]) -> Bool {
   mapping.name == file.name
     and mapping.options == file.options
     and mapping.outputs.size == file.stream_options.size
-    and every at, output in mapping.outputs {
-      output.position == file.first_output + at
-        and outputs.get(output.position) == output.mapping
-        and output.options == file.stream_options[at]
+    and every at, stream in mapping.outputs {
+      stream.position == file.first_output + at
+        and outputs.get(stream.position) == stream.mapping
+        and stream.options == file.stream_options[at]
     }
 }
 
@@ -244,12 +266,22 @@ spec fn is_in_file(files: [OutputFile], at: Int) -> Bool {
   files.any(file => file.first_output <= at < file.end())
 }
 
+spec fn select_their_streams(
+  mappings: [OutputMapping],
+  outputs: [Output],
+  exit_labels: [ExitLabel],
+) -> Bool {
+  mappings.size == outputs.size and every at, output in outputs {
+    selects(mappings[at].selector, output.stream, exit_labels.get(exit_streams(outputs[..at]).size))
+  }
+}
+
 // A track is selected by its specifier, and a filter's stream by its exit's label.
-spec fn selects(selector: [u8], stream: StreamId, label: ExitLabel?) -> Bool {
+spec fn selects(selector: [u8], stream: StreamId, exit_label: ExitLabel?) -> Bool {
   match stream.source {
     :track(input, track) => read_specifier(selector)
       == Specifier { input, kind: stream.kind, track }
-    :pad(_, _) => label is some(chosen) and selector == "[" + chosen.text + "]"
+    :pad(_, _) => exit_label is some(label) and selector == "[" + label.text + "]"
   }
 }
 

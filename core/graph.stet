@@ -1,7 +1,7 @@
 // A network of filters, as its caller declares it. Building it is in building.stet.
 
 import ./argument_items {
-  count_maps, has_valid_names, items_of, options_of, outputs_are_mapped_once,
+  has_valid_names, maps_each_output_once, options_of, outputs_are_mapped_once,
 }
 import ./built { Built, FileMapping, FileOutput, InputMapping, OutputMapping, Track }
 import ./command_options { CommandOption }

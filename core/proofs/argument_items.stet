@@ -26,13 +26,7 @@ internal proof fn items_are_right(built: Built, path: List<u8>?) {
     arguments_read_back(built, path, bare_keys)
   }
 
-  prove every selector: List<u8> {
-    if lists_files_streams(built) {
-      count_maps(items, selector) == built.outputs.count(output => output.selector == selector)
-    }
-  } by {
-    outputs_are_mapped_once(built, path, selector)
-  }
+  if lists_files_streams(built) { outputs_are_mapped_once(built, path) }
 }
 
 proof fn arguments_read_back(built: Built, path: List<u8>?, bare_keys: [List<u8>]) {
@@ -129,16 +123,20 @@ spec fn maps_in(streams: [FileOutput], selector: [u8]) -> Int {
   streams.count(stream => stream.mapping.selector == selector)
 }
 
-internal proof fn outputs_are_mapped_once(built: Built, path: List<u8>?, selector: [u8]) {
+internal proof fn outputs_are_mapped_once(built: Built, path: List<u8>?) {
   require lists_files_streams(built)
 
-  claim count_maps(items_of(built, path), selector)
-    == built.outputs.count(output => output.selector == selector)
+  claim maps_each_output_once(built, path)
 
-  inputs_map_nothing(built, built.inputs.size, selector)
-  files_map_their_streams(built.files, selector)
-  last_map_the_rest(built, built.outputs.size, selector)
   streams_match_outputs(built)
+  prove every selector: List<u8> {
+    count_maps(items_of(built, path), selector)
+      == built.outputs.count(output => output.selector == selector)
+  } by {
+    inputs_map_nothing(built, built.inputs.size, selector)
+    files_map_their_streams(built.files, selector)
+    last_map_the_rest(built, built.outputs.size, selector)
+  }
 }
 
 proof fn options_map_nothing(options: [CommandOption], target: List<u8>?, selector: [u8]) {

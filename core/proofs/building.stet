@@ -1,6 +1,18 @@
-// Shows that the files' streams are where `build` says, and that its labels follow the rule.
+// The lemmas behind the claims of `build`: on its files' streams, on copying and on its labels.
 
 part of graph
+
+proof fn built_is_fit(graph: Graph, built: Built) {
+  require graph.lists_files(built)
+
+  claim is_fit_for_arguments(built)
+
+  streams_are_in_place(graph.files, built.files, built.outputs)
+  in_place_are_listed(built)
+  prove every path: List<u8>? { maps_each_output_once(built, path) } by {
+    outputs_are_mapped_once(built, path)
+  }
+}
 
 // The files' runs of outputs don't overlap, so no output is listed twice.
 proof fn streams_are_in_place(
@@ -22,6 +34,30 @@ proof fn streams_are_in_place(
     streams_are_in_place(files[..files.size - 1], earlier, outputs)
     prove streams_of(mappings) == streams_of(earlier) + own
     prove every stream in streams_of(earlier) { stream.position < last.first_output }
+  }
+}
+
+proof fn only_tracks_are_copied(graph: Graph, built: Built) {
+  require graph.lists_files(built), built.outputs.size == graph.outputs.size
+  require every at, output in graph.outputs {
+    if output.stream.source is :track(_, _) {
+      read_specifier(built.outputs[at].selector) is not none
+    }
+  }
+
+  claim never_copies_from_text(built)
+}
+
+proof fn labels_follow_rule(graph: Graph, mappings: [OutputMapping], exit_labels: [ExitLabel]) {
+  require select_their_streams(mappings, graph.outputs, exit_labels)
+  require every number, label in exit_labels {
+    suits(label.text, graph.names_of_exits(graph.outputs.size), number)
+  }
+
+  claim every at, output in graph.outputs {
+    if output.stream.source is :pad(_, _) { graph.follows_label_rule(mappings[at].selector, at) }
+  } by {
+    label_follows_rule(graph, mappings[at].selector, at, exit_labels)
   }
 }
 
