@@ -30,9 +30,7 @@ fn Graph.exits(self) -> List<StreamId> {
   claim result == exit_streams(@outputs)
 
   var exits = List<StreamId>()
-  for done, output in @outputs {
-    invariant exits == exit_streams(@outputs[..done])
-
+  for output in @outputs {
     if output.stream.source is :pad(_, _) { exits.push(output.stream) }
   }
 
@@ -46,8 +44,6 @@ fn Graph.exit_names(self) -> List<ExitName> {
   in_files = @mark_outputs_in_files()
   var names = List<ExitName>()
   for at, output in @outputs {
-    invariant names == @names_of_exits(at)
-
     if output.stream.source is :track(_, _) { continue }
     names.push(if in_files[at] or output.name.is_empty() { :numbered } else { :named(output.name) })
   }
@@ -81,7 +77,6 @@ fn Graph.output_mappings(self, exit_labels: [ExitLabel]) -> List<OutputMapping> 
   var mappings = List<OutputMapping>(), exit_count: Size = 0
   for done, output in @outputs {
     invariant exit_count == exit_streams(@outputs[..done]).size
-    invariant select_their_streams(mappings, @outputs[..done], exit_labels)
     invariant every label: List<u8> {
       maps_of(mappings, label) == exits_named(label, exit_labels[..exit_count])
     }

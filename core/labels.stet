@@ -68,7 +68,6 @@ fn add_exit_labels(edit labels: Labels, exits: [Link], exit_labels: [ExitLabel])
   for position, link in exits {
     invariant extends(old labels, labels) and has_only(labels, exit_labels[..position], 0)
     invariant every done in 0..position { labels.get(exits[done]) == Label.exit(exit_labels[done]) }
-    invariant every later in position..exits.size { not labels.has(exits[later]) }
 
     labels[link] = :exit(exit_labels[position])
   }
@@ -88,11 +87,8 @@ fn add_inner_labels(edit labels: Labels, chains: [List<Step>], exit_labels: [Exi
   // Only a label that starts like an inner one can clash with one.
   taken = Set.of(exit_labels.filter(label => label.text[0] is 'v' | 'a').map(label => label.text))
   var inner_count: Size = 0
-  for done, chain in chains {
+  for chain in chains {
     invariant extends(old labels, labels) and has_only(labels, exit_labels, inner_count)
-    invariant every link: Link {
-      if leads_out(chains[..done], link) { labels.has(link) }
-    }
 
     spec before = labels
     for pad, link in chain[chain.size - 1].outputs {

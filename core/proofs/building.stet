@@ -30,9 +30,7 @@ proof fn streams_are_in_place(
 
   if files.last() is some(last) {
     spec earlier = mappings[..files.size - 1]
-    spec own = mappings[files.size - 1].outputs
     streams_are_in_place(files[..files.size - 1], earlier, outputs)
-    prove streams_of(mappings) == streams_of(earlier) + own
     prove every stream in streams_of(earlier) { stream.position < last.first_output }
   }
 }

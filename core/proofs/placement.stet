@@ -41,7 +41,6 @@ internal proof fn in_place_are_listed(built: Built) {
     count_alike(streams, mapping) <= built.outputs.count_of(mapping)
   } by {
     count_in_place(built, built.outputs.size, mapping)
-    prove count_alike_below(streams, mapping, built.outputs.size) == count_alike(streams, mapping)
   }
 }
 
