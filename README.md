@@ -1,55 +1,11 @@
 # filtergraph
 
-A Stet package that writes a network of media filters as the text that FFmpeg's `-filter_complex` takes. You declare filters and connect them, and may use a stream as often as you like, or not at all. The package adds the splitters and sinks, joins straight runs into chains, makes up the labels and escapes the options. Given your output files, it writes the whole argument list too. It only writes text, and never runs FFmpeg.
+This Stet package writes the arguments of an FFmpeg command, including the dense text that `-filter_complex` takes. You declare your input files, connect filters to their streams, and say which streams go to which output files. You may use a stream as often as you like, or not at all. The package adds the splitters and sinks, joins straight runs of filters into chains, makes up the labels and escapes the options. It only writes text, and never runs FFmpeg.
 
 Add it to your project with `stet add PATH/TO/THIS/FOLDER media/filtergraph`.
 
-```stet
-import media/filtergraph { Filter, Graph }
-
-fn main() {
-  mirror = Filter.video("hflip")
-  caption = Filter.video("drawtext").option("text", :text("Take 2: mirrored"))
-  side_by_side = Filter("hstack", [:video, :video], [:video])
-
-  var graph = Graph()
-  clip = graph.add_input("clip.mp4")
-  mirrored = graph.apply(mirror, [clip.video()])
-  captioned = graph.apply(caption, [mirrored])
-  graph.add_output("picture", graph.apply(side_by_side, [clip.video(), captioned]))
-  graph.add_output("sound", clip.audio())
-
-  built = graph.build()
-  Console.print(built.text)
-  for output in built.outputs { Console.print("{output.name}: -map {output.selector}") }
-}
-```
-
-That prints:
-
-```
-[0:v:0]split=outputs=2[v0][v1];[v0]hflip,drawtext=text=Take 2\\: mirrored[v2];[v1][v2]hstack[picture]
-picture: -map [picture]
-sound: -map 0:a:0
-```
-
-demo/main.stet is a longer example, which prints a whole command for a shell.
-
-## Labels
-An output that comes from a filter is labeled by its name, in the text, its selector and its `-map`. ASCII letters, digits and `_` are kept, and each other code point becomes one `_`.
-
-| Output | Selector |
-|-|-|
-| `picture` | `[picture]` |
-| `Main mix (fr)` | `[Main_mix__fr_]` |
-| One with an empty name, or an output file's stream | `[out2]`, by its number among all the outputs that come from filters |
-| A second one called `picture` | `[picture_3]`, with its number |
-| A track that goes out unfiltered | Its specifier, such as `0:a:0` |
-
-No two links can share a label. So a name also gets a suffix if it's spelled like an earlier one, as `a b` and `a-b` are, or like an `outN` that's in use. The labels between filters skip an output's, such as `v0`. NOTES.md has the exact rules. In a program, take a label from the output's `selector`, and don't work it out.
-
 ## A whole command
-This job trims its input and writes two renditions, which share one sound.
+This program trims a talk and writes it at two sizes, which share one sound. Save it as src/main.stet, and start it with `stet run`.
 
 ```stet
 import media/filtergraph { CommandOption, FileStream, Filter, Graph }
@@ -84,6 +40,8 @@ That prints these arguments, on one line:
 -map [out2] -map [out3] 360.mp4
 ```
 
+The picture and the normalized sound are each used twice, so the package added a `split` and an `asplit`. `arguments()` returns a list, which you can pass to FFmpeg as it is. It isn't quoted for a shell, and demo/main.stet shows how to print a command that is.
+
 To measure a stream and write nothing, send it to the file `-` with `f=null`. Any number of files can have that name.
 
 ```stet
@@ -95,23 +53,83 @@ graph.add_output_file("-", [FileStream { stream: measured }], [CommandOption("f"
 Linux won't start a program with an argument of 131,072 bytes or more, and says "Argument list too long". A talk that's cut into some 800 pieces has a text that long, and `arguments()` passes the text as one argument at any size. For such a job, save the text yourself, unchanged, and give its path instead. This form needs FFmpeg 7 or later.
 
 ```stet
-built = graph.build()
-arguments = built.arguments_with_text_file("cuts.txt")
-io.save("cuts.txt", built.text)
+import io
+import media/filtergraph { FileStream, Filter, Graph }
+
+fn main() {
+  var graph = Graph()
+  talk = graph.add_input("talk.mp4")
+  cut = graph.apply(Filter.video("trim").option("end", :int(3)), [talk.video()])
+  graph.add_output_file("short.mp4", [FileStream { stream: cut }])
+
+  built = graph.build()
+  arguments = built.arguments_with_text_file("cuts.txt")
+  io.save("cuts.txt", built.text)
+  Console.print(arguments.join(" "))
+}
 ```
 
-The arguments are the same, except that `-filter_complex` and the text become `-/filter_complex` and the path, as it stands. With no filters, neither appears. A path that's empty or has a NUL is always refused. The package writes no file.
+The package writes no file, so it's your program that needs leave to write this one. In your package.stet, add the line `may edit cuts.txt` under `limits src/main.stet`. The program then prints:
 
 ```
--i talk.mp4 -/filter_complex cuts.txt -map [out0] -map [out1] b.mp4
+-i talk.mp4 -/filter_complex cuts.txt -map [out0] short.mp4
 ```
+
+The arguments are the same as from `arguments()`, except that `-filter_complex` and the text become `-/filter_complex` and the path, as it stands. If the graph has no filters, neither option appears. A path that's empty or has a NUL is always refused.
+
+## Just the text and its mappings
+If you write the rest of the command yourself, declare outputs that belong to no file, with `add_output`. The result has the text, and a selector for each output, which is what follows its `-map`.
+
+```stet
+import media/filtergraph { Filter, Graph }
+
+fn main() {
+  mirror = Filter.video("hflip")
+  caption = Filter.video("drawtext").option("text", :text("Take 2: mirrored"))
+  side_by_side = Filter("hstack", [:video, :video], [:video])
+
+  var graph = Graph()
+  clip = graph.add_input("clip.mp4")
+  mirrored = graph.apply(mirror, [clip.video()])
+  captioned = graph.apply(caption, [mirrored])
+  graph.add_output("picture", graph.apply(side_by_side, [clip.video(), captioned]))
+  graph.add_output("sound", clip.audio())
+
+  built = graph.build()
+  Console.print(built.text)
+  for output in built.outputs { Console.print("{output.name}: -map {output.selector}") }
+}
+```
+
+That prints:
+
+```
+[0:v:0]split=outputs=2[v0][v1];[v0]hflip,drawtext=text=Take 2\\: mirrored[v2];[v1][v2]hstack[picture]
+picture: -map [picture]
+sound: -map 0:a:0
+```
+
+You can put a result's text, names and selectors in a string, as this does. You can't do that with a whole result, its list of outputs or a `CommandOption`: `"{built}"` doesn't compile in your project.
+
+### Labels
+An output that comes from a filter is labeled by its name, in the text, its selector and its `-map`. ASCII letters, digits and `_` are kept as they are, and each other code point becomes one `_`.
+
+| Output | Selector |
+|-|-|
+| `picture` | `[picture]` |
+| `Main mix (fr)` | `[Main_mix__fr_]` |
+| One with an empty name, or an output file's stream | `[out2]`, by its number among all the outputs that come from filters |
+| A second one called `picture` | `[picture_3]`, with its number as a suffix |
+| A track that goes out unfiltered | Its specifier, such as `0:a:0`. It stays out of the text, so that FFmpeg can copy it. |
+
+No two links can share a label. So a name also gets the suffix if it's spelled like an earlier one, as `a b` and `a-b` are, or like an `outN` that's in use. The labels between filters skip an output's, such as `v0`. NOTES.md has the details. In a program, take a label from the output's `selector`, and don't work it out.
 
 ## Editing a result
 It's safe to remove, insert or reorder the items of `built.outputs` that belong to no file. That changes just their own `-map`s, which come last, in the order listed.
 
 Such an output can have the same name, kind and selector as a file's stream. If every file's stream is still at its `position`, as in an unedited result, the ones there are the files'. Otherwise the first ones that are alike are the files', and the rest are mapped last.
 
-For any other change, build a new graph. In particular:
+Any other edit is unsafe, so build a new graph instead. In particular:
 - **Leave a file's streams alone,** both in `outputs` and in `files`. If one is missing from `outputs` or differs there, the files' streams go by `position` alone, and the wrong outputs may be mapped last.
 - **An edit doesn't change the text.** FFmpeg needs each of its labels mapped exactly once, so don't remove or repeat an output such as `[picture]` unless you map it yourself. A track such as `0:a:1` can come and go freely.
 
@@ -121,7 +139,7 @@ For any other change, build a new graph. In particular:
 |-|-|
 | `Filter(name, inputs, outputs)` | Declares a filter, with `:video` or `:audio` for each input and output. Either list may be empty. |
 | `Filter.video(name)`, `Filter.audio(name)` | Declares a filter with one input and one output of that kind. |
-| `filter.option(key, value)` | Returns the filter with an option set, to a `:text`, `:int`, `:float`, `:flag` or `:duration`. Don't escape the value. |
+| `filter.option(key, value)` | Returns the filter with an option set, to a `:text`, `:int`, `:float`, `:flag` or `:duration`. Don't escape the value. Setting a key again replaces its value, and keeps its place. |
 | `CommandOption(key, value)`, `CommandOption(key)` | Makes an option for an input, an output file or one of its streams. Leave out the `-`, and any `:v:0`. Keys that change connections, such as `map` and `vf`, are refused. |
 | `graph.add_input(name, options)` | Declares the next input file. The options may be left out. Its streams are `input.video()` and `input.audio()`, or `input.audio(1)` for the second, and so on. |
 | `graph.apply(filter, streams)` | Connects a filter that has one output, and returns that stream. |
@@ -132,7 +150,9 @@ For any other change, build a new graph. In particular:
 | `built.arguments()` | Returns the arguments as a list: the inputs, the text, each output file, and last the `-map`s of outputs that belong to no file. After those, add a file of your own. |
 | `built.arguments_with_text_file(path)` | Returns the same, with a path in place of the text. See "A long text". |
 
-A call fails with a `BadFilterName`, an `OptionError`, a `CommandOptionError`, a `ConnectError`, an `OutputFileError` or a `BadTextPath`, and then the graph is unchanged. An output file is refused if it has no streams or another graph's, if its name is taken or could be misread, or if its `c` or `codec` would `copy` a stream that comes from a filter. NOTES.md has the exact rules. Building never fails.
+A call that's refused fails with a `BadFilterName`, an `OptionError`, a `CommandOptionError`, a `ConnectError`, an `OutputFileError` or a `BadTextPath`, and leaves the graph unchanged. Building never fails.
+
+An option is refused if its value has a NUL, since no escape can carry one. An output file is refused if it has no streams or has another graph's, if its name is taken or could be misread, or if its `c` or `codec` would `copy` a stream that comes from a filter. NOTES.md has the exact rules for names, keys and copying.
 
 ## What's up to you
 - **Declare each filter truthfully.** The package has no list of FFmpeg's filters. If an option sets the number of pads, as `inputs` does for `amix`, set it to match your declaration.
@@ -148,36 +168,44 @@ A call fails with a `BadFilterName`, an `OptionError`, a `CommandOptionError`, a
 - **The text and the arguments aren't quoted for a shell.** Pass them to FFmpeg directly, or quote each with `shlex.quote`, as the demo does.
 
 ## What's proved
-The proofs cover each call, the text and the mappings that `build` returns, and both forms of the arguments. They rely on a description of how FFmpeg reads those, in core/reading.stet and core/command_reading.stet.
+In short, the text and the arguments say what you declared and nothing else, whatever your names and values hold. That's proved against a description of how FFmpeg reads them, which is in core/reading.stet and core/command_reading.stet. The last two sections say what the proofs leave out.
 
-- **Each call does just what it says.** `add_input`, `add_output`, `add_output_file`, `connect` and `apply` add what they're given, and leave the rest of the graph alone. A call that's refused changes nothing.
-- **A graph accepts its own streams,** however many calls later they're used.
-- **Sound and pictures aren't mixed up.** `connect` succeeds exactly when each of the filter's inputs gets one of the graph's streams, of the kind that you declared. So does `apply`, for a filter with one output. In the text, every filter, splitter and sink is connected to the kinds that it takes.
-- **Each label in the text is produced once and consumed once,** by a filter or by an output's selector. The text reads each track at most once, and only if you used it.
-- **The text has your filters and connections, and no others.** Each use of a filter appears once, with its name and options, and gets the streams that you connected to it, in their order. Anything else is a splitter or a sink, of the right kind and size. So no name or value can add a filter, an option or a connection.
-- **The mappings fit the text.** Inputs and outputs are listed in the order that they were declared, and each output's selector leads to its stream. Each input lists exactly the tracks that are used, and a specifier names its track's file, kind and number.
-- **An output from a filter is labeled by its name,** as "Labels" describes, or as `outN` if it belongs to a file or has no name. A name gets a suffix exactly when an earlier output that's labeled by name would get the same label, or the label is an `outN` that's in use. The label is the same in the text, the selector and the `-map`.
-- **Each output file gets your streams, in your order.** The arguments are every input, then the text or its path if there is any text, then each file, and then the outputs that belong to none. Each output has exactly one `-map`, and there are no others.
-- **An edited result still has one `-map` for each output,** and no others, as long as `files` is unchanged and `outputs` still lists each file's streams. The last `-map`s follow the rule in "Editing a result".
-- **A command option is written where you put it,** with its own input, file or stream, in order and with its value unchanged. The specifier on a stream's option, such as `:a:1`, names that stream and no other in the file.
-- **No name or value is read as an extra option, file or `-map`,** as long as you give a value to just the options that take one.
-- **In an output file, a filter's stream never has `copy` as its last `c` or `codec`.**
-- **Just the valid files are accepted.** `add_output_file` succeeds exactly when the rules in NOTES.md allow it. No two output files' names are spelled the same, except for `-`.
-- **Options survive.** A text that's set reaches its filter as it was given, an integer in decimal, and a flag as 1 or 0. Setting an option replaces only the one with exactly that key, and each keeps its place.
-- **Just the valid names are accepted.** A filter's name is accepted exactly when it follows the rule in NOTES.md. A filter's option or a command option is accepted exactly when its key follows the rule there, and its value has no NUL. With a float or a duration, that's only tested. A path for the text is accepted exactly when it isn't empty and has no NUL.
-- **No index or lookup can fail.**
+**The calls accept just what they should.**
+- `add_input`, `add_output`, `add_output_file`, `connect` and `apply` add what they're given, and leave the rest of the graph alone. A call that's refused changes nothing.
+- A graph accepts its own streams, however many calls later they're used.
+- `connect` succeeds exactly when each of the filter's inputs gets one of the graph's streams, of the kind that you declared. So does `apply`, for a filter with one output.
+- A filter's name, an option, an output file and a path for the text are each accepted exactly when the rules here and in NOTES.md allow it. For an option with a float or a duration, that's only tested.
+- No index or lookup can fail.
+
+**The text is the network that you declared.**
+- Each use of a filter appears once, with its name and options, and gets the streams that you connected to it, in their order. Anything else is a splitter or a sink of the right size, so no name or value can add a filter, an option or a connection.
+- Sound and pictures aren't mixed up: every filter, splitter and sink is connected to the kinds that it takes.
+- Each label is produced once and consumed once, by a filter or by an output's selector. The text reads a track at most once, and only if you used it.
+- An option's text reaches its filter as it was given, an integer in decimal, and a flag as 1 or 0. Setting an option replaces only the one with exactly that key, and each keeps its place.
+
+**The mappings fit the text.**
+- Inputs and outputs are listed in the order that you declared them, and each output's selector leads to its stream.
+- Each input lists exactly the tracks that are used, and a track's specifier names its file, kind and number.
+- An output from a filter has the label that "Labels" describes, and gets a suffix in just the cases that it gives. The label is the same in the text, the selector and the `-map`.
+
+**The arguments are the command that you declared, in both forms.**
+- They are every input, then the text or its path if there is any text, then each file with your streams in your order, and last the outputs that belong to no file.
+- Each output has exactly one `-map`, and there are no others. That stays true after an edit, as long as `files` is unchanged and `outputs` still lists each file's streams. The last `-map`s then follow the rule in "Editing a result".
+- A command option is written with its own input, file or stream, in order and with its value unchanged. The specifier on a stream's option, such as `:a:1`, names that stream and no other in the file.
+- No name or value is read as an extra option, file or `-map`, as long as you give a value to just the options that take one.
+- No two output files' names are spelled the same, except for `-`. In a file, a filter's stream never has `copy` as its last `c` or `codec`.
 
 ## Where the proofs stop
-- Nothing has been run through FFmpeg itself. Both that description and the tests' readers were written from knowledge of its parser, so a mistake about FFmpeg could be in both.
-- They take your declarations as true, and say nothing of what FFmpeg does with a name or an option once it has read it. So an output called `tee:a|b` can still write two files, `b.mp4` and `./b.mp4` can be one file, and `vcodec` can still ask for a copy. See "What's up to you".
+- Nothing has been run through FFmpeg itself. Both the proofs' description of it and the tests' readers were written from knowledge of its parser, so a mistake about FFmpeg could be in both.
+- The proofs take your declarations as true, and say nothing of what FFmpeg does with a name or an option once it has read it. So an output called `tee:a|b` can still write two files, `b.mp4` and `./b.mp4` can be one file, and `vcodec` can still ask for a copy. See "What's up to you".
 - They cover the calls that return. Four conditions that only a bug in the package could break are checked at run time, by a `panic`: an escaped text is still valid UTF-8, a splitter's count is a valid option, a stream's count of readers fits in a `Size`, and each link that enters the graph comes from a file. One counter is checked for overflow too.
 
 ## What's only tested
-- Telling another graph's stream from your own. Wherever a rule above says that a call takes just the graph's streams, it relies on this check. It compares SHA-256 hashes of how each stream is made, so a name, an option or a filter that fooled it would take a collision of SHA-256, which nobody is known to be able to find. It uses Stet's `sha256`, which is marked experimental, as no cryptographer has read it.
-- How floats and durations are spelled: a finite one is a plain decimal with no exponent, and reads back as the same number. It's proved that the spelling then reaches the filter or the arguments.
-- That the text is no longer than it needs to be: every straight run is joined, and there's no needless splitter or sink.
-- The order of an input's tracks, how the labels between filters are numbered, how a suffix ends, and which error and message a refusal has.
-- That programs written before there were output files still compile. One kind doesn't: a pattern that takes a whole `Built` apart now needs a `..`.
-- Size. test/large.stet builds graphs of 200,000 filters, output files, streams in one file or outputs whose names clash, and edits a result of that size, in under a second each.
+- **A graph tells another graph's stream from its own.** Wherever a rule above says that a call takes just the graph's streams, it relies on this check. The check compares SHA-256 hashes of how each stream is made, so to fool it with a name, an option or a filter would take a collision of SHA-256, which nobody is known to be able to find. It uses Stet's `sha256`, which is marked experimental, as no cryptographer has read it.
+- **A finite float or a duration is spelled as a plain decimal,** with no exponent, and reads back as the same number. It's proved that the spelling then reaches the filter or the arguments.
+- **The text is no longer than it needs to be.** Every straight run is joined, and there's no needless splitter or sink.
+- **Smaller details are left to the tests.** They are the order of an input's tracks, how the labels between filters are numbered, how a suffix ends, and which error and message a refusal has.
+- **Programs written before there were output files still compile.** One kind doesn't: a pattern that takes a whole `Built` apart now needs a `..`.
+- **Large graphs are quick.** test/large.stet builds graphs of 200,000 filters, output files, streams in one file or outputs whose names clash, and edits a result of that size, in under a second each.
 
 The tests also cover much of what's proved, by other means. They declare generated networks and commands, with options, reused filters and refused calls, read the text and the arguments back with readers of their own, and compare those with what was declared.
