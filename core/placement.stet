@@ -62,7 +62,7 @@ fn find_streams(built: Built) -> Set<Size>? {
     }
   }
 
-  if streams.all(stream => unfound.get(stream.mapping) == 0) { found } else { none }
+  if unfound.all((_, count) => count == 0) { found } else { none }
 }
 
 // The claims are written in these terms, which share nothing with the code above.
