@@ -69,7 +69,7 @@ fn main() {
 }
 ```
 
-The package writes no file, so it's your program that needs leave to write this one. In your package.stet, add the line `may edit cuts.txt` under `limits src/main.stet`. The program then prints:
+The package writes no file, so it's your program that needs permission to write this one. In your package.stet, add the line `may edit cuts.txt` under `limits src/main.stet`. The program then prints:
 
 ```
 -i talk.mp4 -/filter_complex cuts.txt -map [out0] short.mp4
@@ -122,7 +122,7 @@ An output that comes from a filter is labeled by its name, in the text, its sele
 | A second one called `picture` | `[picture_3]`, with its number as a suffix |
 | A track that goes out unfiltered | Its specifier, such as `0:a:0`. It stays out of the text, so that FFmpeg can copy it. |
 
-No two links can share a label. So a name also gets the suffix if it's spelled like an earlier one, as `a b` and `a-b` are, or like an `outN` that's in use. The labels between filters skip an output's, such as `v0`. NOTES.md has the details. In a program, take a label from the output's `selector`, and don't work it out.
+No two links can share a label. So a name also gets the suffix if an earlier output that's labeled by name would get the same label, as with `a b` and `a-b`, or if its label would be an `outN` that's in use. The labels between filters skip an output's, such as `v0`. NOTES.md has the details. In a program, take a label from the output's `selector`, and don't work it out.
 
 ## Editing a result
 It's safe to remove, insert or reorder the items of `built.outputs` that belong to no file. That changes just their own `-map`s, which come last, in the order listed.
